@@ -1,13 +1,18 @@
 // How reasons defeat and rescue one another, in any web at all and whatever a reason, R, may be.
 // Logicians know this as the grounded labelling of an argumentation framework (Dung, 1995).
+import ./fairness {
+  agrees_where_settled, an_objection_stands, every_objection_fell, is_all_in_doubt, is_fair,
+  is_unresolved, is_verdict_on,
+}
 
 pub type Status = standing | defeated | in_doubt
+pub type Verdict<R> = Map<R, Status>
 
 pub data Objection<R> { from: R, to: R }
 
 // Gives a status to each reason that's held. An objection from any other counts for nothing.
-pub fn judge<R: Key + Copy>(held: [R], objections: [Objection<R>]) -> Map<R, Status> {
-  claim every reason: R { result.has(reason) == held.has(reason) }
+pub fn judge<R: Key + Copy>(held: [R], objections: [Objection<R>]) -> Verdict<R> {
+  claim is_verdict_on(held, result)
   claim is_fair(result, objections)
 
   claim every circle: List<R> {
@@ -15,21 +20,14 @@ pub fn judge<R: Key + Copy>(held: [R], objections: [Objection<R>]) -> Map<R, Sta
   }
 
   // Nothing is settled by choice: what's settled here is settled alike by every fair verdict.
-  claim every other: Map<R, Status> {
+  claim every other: Verdict<R> {
     if is_verdict_on(held, other) and is_fair(other, objections) {
       agrees_where_settled(result, other)
     }
   }
 
   // Every reason starts in doubt, and leaves it only when its objections force it to.
-  var verdict = Map<R, Status>()
-  for at, reason in held {
-    invariant every it: R { verdict.has(it) == held[..at].has(it) }
-    invariant every _, status in verdict { status == :in_doubt }
-
-    verdict[reason] = :in_doubt
-  }
-
+  var verdict = all_in_doubt(held)
   loop {
     invariant is_verdict_on(held, verdict)
     invariant every it, status in verdict {
@@ -44,21 +42,59 @@ pub fn judge<R: Key + Copy>(held: [R], objections: [Objection<R>]) -> Map<R, Sta
       if is_unresolved(circle, verdict, objections) { is_all_in_doubt(circle, verdict) }
     }
 
-    invariant every other: Map<R, Status> {
+    invariant every other: Verdict<R> {
       if is_verdict_on(held, other) and is_fair(other, objections) {
         agrees_where_settled(verdict, other)
       }
     }
 
     (reason, forced) = next_to_settle(verdict, objections) else return verdict
+    prove every circle: List<R> {
+      if is_unresolved(circle, verdict, objections) { not circle.has(reason) }
+    } by {
+      fairness.circle_forces_nothing(circle, reason, verdict, objections)
+    }
+
+    prove every other: Verdict<R> {
+      if is_verdict_on(held, other) and is_fair(other, objections) { other.get(reason) == forced }
+    } by {
+      fairness.forced_everywhere(other, reason, verdict, objections)
+    }
+
+    spec before = verdict
     verdict[reason] = forced
+    prove every circle: List<R> {
+      if is_unresolved(circle, verdict, objections) { is_unresolved(circle, before, objections) }
+    }
   }
 }
 
-fn next_to_settle<R: Key + Copy>(
-  verdict: Map<R, Status>,
-  objections: [Objection<R>],
-) -> (R, Status)? {
+fn all_in_doubt<R: Key + Copy>(held: [R]) -> Verdict<R> {
+  claim is_verdict_on(held, result)
+  claim every _, status in result { status == :in_doubt }
+
+  var verdict = Map<R, Status>()
+  for at, reason in held {
+    invariant every it: R { verdict.has(it) == held[..at].has(it) }
+    invariant every _, status in verdict { status == :in_doubt }
+
+    verdict[reason] = :in_doubt
+  }
+
+  verdict
+}
+
+// Finds a reason that's in doubt and can't stay so, and gives the status that it has to have.
+fn next_to_settle<R: Key + Copy>(verdict: Verdict<R>, objections: [Objection<R>]) -> (R, Status)? {
+  claim match result {
+    some((reason, forced)) => verdict.get(reason) == :in_doubt
+      and forced != :in_doubt
+      and forced == forced_status(reason, verdict, objections)
+    none => every reason, status in verdict {
+      if status == :in_doubt { forced_status(reason, verdict, objections) == :in_doubt }
+    }
+  }
+
   for reason, status in verdict {
     if status != :in_doubt { continue }
     forced = forced_status(reason, verdict, objections)
@@ -70,9 +106,12 @@ fn next_to_settle<R: Key + Copy>(
 
 fn forced_status<R: Key + Copy>(
   reason: R,
-  verdict: Map<R, Status>,
+  verdict: Verdict<R>,
   objections: [Objection<R>],
 ) -> Status {
+  claim (result == :standing) == every_objection_fell(reason, verdict, objections)
+  claim (result == :defeated) == an_objection_stands(reason, verdict, objections)
+
   if objections.any(it => it.to == reason and verdict.get(it.from) == :standing) {
     return :defeated
   }
@@ -82,63 +121,6 @@ fn forced_status<R: Key + Copy>(
   }
 
   :standing
-}
-
-// The rules, in the words that the claims above use.
-
-pub spec fn is_verdict_on<R: Key + Copy>(held: [R], verdict: Map<R, Status>) -> Bool {
-  every reason: R { verdict.has(reason) == held.has(reason) }
-}
-
-pub spec fn is_fair<R: Key + Copy>(verdict: Map<R, Status>, objections: [Objection<R>]) -> Bool {
-  every reason, status in verdict {
-    (status == :standing) == every_objection_fell(reason, verdict, objections)
-      and (status == :defeated) == an_objection_stands(reason, verdict, objections)
-  }
-}
-
-spec fn every_objection_fell<R: Key + Copy>(
-  reason: R,
-  verdict: Map<R, Status>,
-  objections: [Objection<R>],
-) -> Bool {
-  every it in objections {
-    if it.to == reason and verdict.has(it.from) { verdict.get(it.from) == :defeated }
-  }
-}
-
-spec fn an_objection_stands<R: Key + Copy>(
-  reason: R,
-  verdict: Map<R, Status>,
-  objections: [Objection<R>],
-) -> Bool {
-  any it in objections { it.to == reason and verdict.get(it.from) == :standing }
-}
-
-// Each of these reasons is objected to from within the circle, and by nothing outside that stands.
-pub spec fn is_unresolved<R: Key + Copy>(
-  circle: [R],
-  verdict: Map<R, Status>,
-  objections: [Objection<R>],
-) -> Bool {
-  every reason in circle {
-    verdict.has(reason)
-      and (any it in objections { it.to == reason and circle.has(it.from) })
-      and every it in objections {
-        if it.to == reason and verdict.get(it.from) == :standing { circle.has(it.from) }
-      }
-  }
-}
-
-pub spec fn is_all_in_doubt<R: Key + Copy>(circle: [R], verdict: Map<R, Status>) -> Bool {
-  every reason in circle { verdict.get(reason) == :in_doubt }
-}
-
-spec fn agrees_where_settled<R: Key + Copy>(
-  verdict: Map<R, Status>,
-  other: Map<R, Status>,
-) -> Bool {
-  every reason, status in verdict { status == :in_doubt or other.get(reason) == status }
 }
 
 // The reasons are settled in the order that they were heard, and yet that order leaves no trace.

@@ -1,0 +1,33 @@
+test "her father needs her, unless the neighbor can help, unless the neighbor is moving" {
+  var held: List<Reason> = [:papa_needs_me, :real_work]
+  expect Mind(held).lean() == 0 and Mind(held).decision() == :stay
+  held.push(:irene_helps)
+  expect Mind(held).lean() == 3 and Mind(held).decision() == :go
+  held.push(:irene_moving)
+  expect Mind(held).lean() == 0 and Mind(held).decision() == :stay
+  held.push(:courting)
+  expect Mind(held).lean() == 3 and Mind(held).decision() == :go
+}
+
+test "motives pull by their weight, and not by their number" {
+  mind = Mind([:papa_needs_me, :boats_need_me, :good_wage, :see_the_world])
+  expect (mind.pull(:stay), mind.pull(:go), mind.decision()) == (4, 3, :stay)
+}
+
+test "a circle of gossip leaves her love in doubt until she asks Rui, and is never resolved" {
+  gossip: List<Reason> = [:in_love, :engaged, :bia_wrong, :lobo_jilted, :irene_muddled]
+  expect gossip.all(it => Mind(gossip).status(it) == :in_doubt)
+  expect Mind(gossip).pull(:stay) == 0
+
+  asked = Mind(gossip + [:nobody_else])
+  expect asked.pull(:stay) == 2 and asked.status(:bia_wrong) == :in_doubt
+}
+
+test "the wage overseas would pay for her father's tablets" {
+  illness: List<Reason> = [:papa_needs_me, :hands_fine, :tremor, :tablets, :tablets_dear]
+  expect Mind(illness).stands(:papa_needs_me)
+  expect Mind(illness + [:good_wage]).status(:papa_needs_me) == :defeated
+  expect Mind(illness + [:good_wage, :high_rent]).stands(:papa_needs_me)
+}
+
+expect Mind([]).decision() == :stay

@@ -1,0 +1,71 @@
+// Every reason that Marta can come to hold, and which of them object to which.
+import json { Json }
+import ./argument { Objection }
+
+pub type Side = stay | go
+
+// Each topic has one motive, which pulls on her with the topic's weight for as long as it stands.
+// All the other reasons matter only through the motives that they defeat or rescue.
+pub table Topic | side: Side | weight: u8 | motive: Reason | title: Str {
+  rui           | :stay      | 2          | :in_love       | "Rui"
+  father        | :stay      | 3          | :papa_needs_me | "Papa"
+  boats         | :stay      | 1          | :boats_need_me | "The boats"
+  money         | :go        | 1          | :good_wage     | "The money"
+  work          | :go        | 3          | :real_work     | "The work"
+  world         | :go        | 2          | :see_the_world | "The world"
+}
+
+// Every reason but a motive is raised against another, which Marta has to hold before she asks.
+pub table Reason  | topic: Topic | answers: Reason? | label: Str {
+  in_love         | :rui         | none             | "I may be in love with Rui"
+  engaged         | :rui         | :in_love         | "They say Rui is engaged"
+  bia_wrong       | :rui         | :engaged         | "Bia’s gossip is never right"
+  lobo_jilted     | :rui         | :bia_wrong       | "Lobo says that out of spite"
+  irene_muddled   | :rui         | :lobo_jilted     | "Irene has the wrong Lobo"
+  nobody_else     | :rui         | :engaged         | "There is nobody else"
+  papa_needs_me   | :father      | none             | "Papa needs me here"
+  irene_helps     | :father      | :papa_needs_me   | "Irene can look in on him"
+  irene_moving    | :father      | :irene_helps     | "Irene is moving inland"
+  courting        | :father      | :irene_moving    | "She is staying to marry Papa"
+  hands_fine      | :father      | :papa_needs_me   | "Papa’s hands are fine"
+  tremor          | :father      | :hands_fine      | "The tremor will get worse"
+  tablets         | :father      | :tremor          | "New tablets could steady it"
+  tablets_dear    | :father      | :tablets         | "We could never afford them"
+  boats_need_me   | :boats       | none             | "The boats rely on my repairs"
+  papa_covers     | :boats       | :boats_need_me   | "Papa can mind the shop"
+  good_wage       | :money       | none             | "I could send money home"
+  high_rent       | :money       | :good_wage       | "Rent would eat the wage"
+  cottage         | :money       | :high_rent       | "The post has a free cottage"
+  married_men     | :money       | :cottage         | "It’s for married men only"
+  real_work       | :work        | none             | "This could be my life’s work"
+  closing         | :work        | :real_work       | "The observatory is closing"
+  reprieve        | :work        | :closing         | "The minister will keep it open"
+  minister_gone   | :work        | :reprieve        | "His promise left office with him"
+  signed          | :work        | :minister_gone   | "It’s all signed, in my name"
+  not_good_enough | :work        | :real_work       | "I’m not good enough"
+  barograph       | :work        | :not_good_enough | "My test piece beat forty others"
+  papa_helped     | :work        | :barograph       | "Papa fixed it in secret"
+  only_polished   | :work        | :papa_helped     | "He only polished the case"
+  see_the_world   | :world       | none             | "I want to see the world"
+  running_away    | :world       | :see_the_world   | "I’m just running from grief"
+  always_wanted   | :world       | :running_away    | "I have always wanted this"
+  mamas_dream     | :world       | :always_wanted   | "It was Mama’s dream, not mine"
+  atlas           | :world       | :mamas_dream     | "The pencil in the atlas is mine"
+}
+
+pub Reason is Json
+
+// These objections close the circles, and tie one topic to another.
+const crossings: List<Objection<Reason>> = [
+  Objection { from: :bia_wrong, to: :irene_muddled },
+  Objection { from: :closing, to: :reprieve },
+  Objection { from: :always_wanted, to: :mamas_dream },
+  Objection { from: :tremor, to: :papa_covers },
+  Objection { from: :good_wage, to: :tablets_dear },
+  Objection { from: :signed, to: :married_men },
+]
+
+pub const objections: List<Objection<Reason>> =
+  Reason.all.filter_map(from => from.answers.map(to => Objection { from, to })) + crossings
+
+pub fn Reason.is_motive(self) -> Bool { @answers is none }
