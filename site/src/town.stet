@@ -1,0 +1,35 @@
+// Whom Marta can visit, when they're to be found, and what each of them knows.
+import ./reasons { Reason }
+
+pub table Day | title: Str {
+  monday      | "Monday"
+  tuesday     | "Tuesday"
+  wednesday   | "Wednesday"
+  thursday    | "Thursday"
+  friday      | "Friday"
+}
+
+pub type Hour = morning | afternoon | evening
+
+pub table Person | title: Str     | role: Str                 | away: Hour? | excuse: Str {
+  papa           | "Papa"         | "her father"              | :afternoon  | "Asleep in his chair"
+  irene          | "Dona Irene"   | "the neighbor"            | :morning    | "At early Mass"
+  doctor         | "Dr. Sequeira" | "the doctor"              | :evening    | "Out on her rounds"
+  rui            | "Rui"          | "the ferryman"            | :morning    | "Across the river"
+  bia            | "Bia"          | "her oldest friend"       | :evening    | "In bed. She bakes at four"
+  lobo           | "Senhor Lobo"  | "the postmaster"          | :afternoon  | "At lunch, at length"
+  mama           | "Mama"         | "a stone on the headland" | none        | ""
+}
+
+pub fn Person.is_in(self, hour: Hour) -> Bool { @away != hour }
+
+pub table teller(reason: Reason) -> Person {
+  :papa_needs_me or :hands_fine or :papa_covers or :courting or :only_polished => :papa
+  :irene_helps or :lobo_jilted or :high_rent or :mamas_dream          => :irene
+  :tremor or :tablets or :not_good_enough or :minister_gone or :running_away => :doctor
+  :in_love or :nobody_else or :boats_need_me or :married_men or :papa_helped => :rui
+  :engaged or :irene_muddled or :tablets_dear or :good_wage or :atlas => :bia
+  :bia_wrong or :irene_moving or :cottage or :barograph               => :lobo
+  :real_work or :closing or :reprieve or :signed                      => :lobo
+  :see_the_world or :always_wanted                                    => :mama
+}

@@ -1,0 +1,71 @@
+// Marta's five days: what she has asked so far, and what she can ask next.
+import json { Json }
+import ./mind { Mind }
+import ./reasons { Reason }
+import ./town { Day, Hour, Person, teller }
+
+pub const errands_a_day = 3
+
+// Friday evening is kept for the letter.
+pub const errands = 5 * errands_a_day - 1
+
+pub const first_reasons: List<Reason> = [:papa_needs_me, :real_work]
+
+pub fn day_of(errand: Int) -> Day { Day.all[errand / errands_a_day] }
+
+pub fn hour_of(errand: Int) -> Hour { Hour.all[errand % errands_a_day] }
+
+// A question goes by the name of the reason that it brings out.
+pub type Week { pub readonly asked: List<Reason> }
+  claim @asked.size <= errands
+  claim every at, reason in @asked { is_open(reason, @asked[..at]) }
+
+pub Week is Json
+
+pub fn Week.new() -> Week { Week { asked: [] } }
+
+// A conversation brings a new reason, which is a motive or else answers one that she holds.
+fn is_open(reason: Reason, asked: [Reason]) -> Bool {
+  if first_reasons.has(reason) or asked.has(reason) { return false }
+  answered = reason.answers else return true
+  first_reasons.has(answered) or asked.has(answered)
+}
+
+pub fn Week.day(self) -> Day { day_of(@asked.size) }
+
+pub fn Week.hour(self) -> Hour { hour_of(@asked.size) }
+
+pub fn Week.is_over(self) -> Bool { @asked.size == errands }
+
+pub fn Week.mind(self) -> Mind { mind_after(@asked) }
+
+pub fn mind_after(asked: [Reason]) -> Mind { Mind(first_reasons + asked) }
+
+pub fn Week.can_ask(self, reason: Reason) -> Bool {
+  not @is_over() and is_open(reason, @asked) and @can_find(teller(reason))
+}
+
+// If nobody who's in has anything to tell her, she goes looking for the others. Without that, a
+// few weeks would reach an hour with nothing to ask, and could never end.
+pub fn Week.can_find(self, person: Person) -> Bool {
+  hour = @hour()
+  person.is_in(hour) or not Reason.all.any(it => is_open(it, @asked) and teller(it).is_in(hour))
+}
+
+pub fn Week.questions_for(self, person: Person) -> List<Reason> {
+  Reason.all.filter(it => teller(it) == person and @can_ask(it))
+}
+
+// The questions that have occurred to her, whether or not anyone is in to answer them.
+pub fn Week.loose_ends(self) -> List<Reason> {
+  Reason.all.filter(it => not @is_over() and is_open(it, @asked))
+}
+
+pub fn Week.ask(edit self, reason: Reason) -> Bool {
+  claim result == old @can_ask(reason)
+  claim if result { @asked == old @asked + [reason] } else { identical(self, old self) }
+
+  if not @can_ask(reason) { return false }
+  @asked.push(reason)
+  true
+}

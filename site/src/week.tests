@@ -1,0 +1,34 @@
+import ./weeks { week_from, week_of }
+
+test "the week begins on Monday morning, evenly balanced" {
+  start = Week()
+  expect (start.day(), start.hour(), start.mind().lean()) == (:monday, :morning, 0)
+}
+
+test "she can't ask twice, ask someone who's out, or ask what hasn't occurred to her" {
+  var played = week_of([:hands_fine])
+  refused = each(Reason.hands_fine, Reason.papa_needs_me, Reason.closing, Reason.tablets)
+  expect not played.ask(refused)
+  expect played.asked == [:hands_fine]
+}
+
+test "every week reaches Friday evening, and then the questions stop" (picks: [u8; 14]) {
+  played = week_from(picks)
+  expect played.is_over() and (played.day(), played.hour()) == (:friday, :evening)
+  expect played.loose_ends().is_empty() and not Reason.all.any(it => played.can_ask(it))
+}
+
+test "when nobody who's in has anything to say, she finds those who are out" {
+  played = week_of([
+    :hands_fine, :in_love, :irene_helps, :irene_moving, :tremor, :courting, :closing,
+    :boats_need_me, :papa_covers, :reprieve, :see_the_world,
+  ])
+  expect played.hour() == :evening
+  expect played.questions_for(:bia) == [:engaged, :good_wage]
+}
+
+test "a saved week is refused if it repeats a reason, or answers one that isn't held" {
+  expect json.try_decode<Week>(`{"asked":["hands_fine","tremor"]}`) is not none
+  expect json.try_decode<Week>(`{"asked":["hands_fine","hands_fine"]}`) is none
+  expect json.try_decode<Week>(`{"asked":["tremor"]}`) is none
+}
