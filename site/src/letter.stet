@@ -1,0 +1,59 @@
+// The letter that Marta writes on Friday night. Its words are in wording.stet.
+import ./mind { Mind }
+import ./reasons { Reason, Side, Topic, objections }
+
+// She writes first what decided her, then what else she learned, and last what it costs her.
+pub type Part = because | learned | despite
+
+// There's one sentence for each of these reasons.
+pub data Paragraph { key topic: Topic, part: Part, reasons: List<Reason> }
+
+pub data Letter { decision: Side, is_tie: Bool, paragraphs: List<Paragraph> }
+
+pub fn write(mind: Mind) -> Letter {
+  claim result.decision == mind.decision()
+  claim every reason: Reason {
+    cites(result.paragraphs, reason) == (mind.verdict.get(reason) == :standing)
+  }
+
+  // She never says one thing and then another that undermines it.
+  claim every it in objections {
+    not (cites(result.paragraphs, it.from) and cites(result.paragraphs, it.to))
+  }
+
+  Letter { decision: mind.decision(), is_tie: mind.lean() == 0, paragraphs: paragraphs_from(mind) }
+}
+
+fn paragraphs_from(mind: Mind) -> List<Paragraph> {
+  claim every reason: Reason { cites(result, reason) == mind.stands(reason) }
+
+  var paragraphs = List<Paragraph>()
+  for at, topic in Topic.all {
+    invariant every reason: Reason {
+      cites(paragraphs, reason) == (mind.stands(reason) and Int(reason.topic) < at)
+    }
+
+    paragraph = paragraph_on(topic, mind)
+    if not paragraph.reasons.is_empty() { paragraphs.push(paragraph) }
+  }
+
+  paragraphs.sorted_by(it => (Int(it.part), -Int(it.topic.weight)))
+}
+
+spec fn cites(paragraphs: [Paragraph], reason: Reason) -> Bool {
+  any paragraph in paragraphs { paragraph.reasons.has(reason) }
+}
+
+fn paragraph_on(topic: Topic, mind: Mind) -> Paragraph {
+  claim every it: Reason {
+    result.reasons.has(it) == (it.topic == topic and mind.stands(it))
+  }
+
+  standing = Reason.all.filter(it => it.topic == topic and mind.stands(it))
+  Paragraph { topic, part: part_for(topic, mind), reasons: standing }
+}
+
+fn part_for(topic: Topic, mind: Mind) -> Part {
+  if not mind.stands(topic.motive) { return :learned }
+  if topic.side == mind.decision() { :because } else { :despite }
+}
