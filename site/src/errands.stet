@@ -1,0 +1,113 @@
+// Choosing whom to visit and what to ask, and hearing the answer.
+import icons { Icon }
+import ./changes
+import ./game
+import ./reasons { Reason }
+import ./script { conversation, doorstep }
+import ./town { Person, teller }
+import ./week
+
+pub view Street() {
+  <section class="scene">
+    if game.played.asked.is_empty() {
+      <p class="premise">
+        "Marta mends barometers in Porto Manso. An observatory on the far side of the world has "
+        "offered her a job, and wants an answer by Friday night. "
+        <strong>"You choose her errands. She makes up her own mind."</strong>
+      </p>
+    }
+    <h2 id="scene" tabindex="-1">"Whom should she visit?"</h2>
+    <ul class="doors">
+      for person in Person.all { <li><Door person={person}/></li> }
+    </ul>
+  </section>
+}
+
+view Door(person: Person) {
+  live questions = game.played.questions_for(person).size
+
+  <button
+    class="plain door"
+    disabled={@questions == 0}
+    aria-label="Visit {person.title}"
+    aria-describedby="door-{person.name}"
+    on.click={game.visit(person)}
+  >
+    <span class="who"><b>{person.title}</b><small>{person.role}</small></span>
+    <span class="note" id="door-{person.name}">
+      if not game.played.can_find(person) {
+        {person.excuse}
+      } else if @questions == 0 {
+        "Nothing to ask"
+      } else {
+        {@questions.with_noun("question", "questions")}
+      }
+    </span>
+  </button>
+}
+
+view Host(person: Person) {
+  <header class="host">
+    <hgroup><h2 id="scene" tabindex="-1">{person.title}</h2><p>{person.role}</p></hgroup>
+  </header>
+}
+
+pub view Doorstep(person: Person) {
+  <section class="scene">
+    <Host person={person}/>
+    <p>{doorstep(person)}</p>
+    <h3>"There’s time for one question"</h3>
+    for reason in game.played.questions_for(person) { <Question reason={reason}/> }
+    <button class="ghost back" on.click={game.leave()}>
+      <Icon name={icons.arrow_left}/>"Visit someone else"
+    </button>
+  </section>
+}
+
+// A question can't be taken back, so it ignores the second half of a double click on a door.
+view Question(reason: Reason) {
+  live question = conversation(reason).question
+
+  <button
+    class="plain question"
+    aria-label={@question}
+    aria-describedby="aim-{reason.name}"
+    on.click={if event.click_count < 2 { game.ask(reason) }}
+  >
+    <span>"“{@question}”"</span>
+    <small id="aim-{reason.name}">
+      if reason.answers is some(answered) {
+        "Tests “{answered.label}”"
+      } else {
+        "May give her a reason to {reason.topic.side.name}"
+      }
+    </small>
+  </button>
+}
+
+pub view Talk(reason: Reason) {
+  live talk = conversation(reason)
+  live before = week.mind_after(game.played.asked.filter(it => it != reason))
+
+  <section class="scene">
+    <Host person={teller(reason)}/>
+    <p class="asked">"“{@talk.question}”"</p>
+    <p>{@talk.scene}</p>
+    <p>{@talk.answer}</p>
+    <div class="outcome">
+      <ul>
+        <li><span class="stamp new">"New"</span>" {reason.label}"</li>
+        for change in changes.between(@before, game.mind) {
+          <li>
+            <span class="stamp {change.now.name}">{changes.verb(change.now)}</span>
+            " {change.reason.label}"
+          </li>
+        }
+      </ul>
+      <p>{changes.swing(@before, game.mind)}</p>
+    </div>
+    <button class="primary" on.click={game.leave()}>
+      "Walk on"<Icon name={icons.arrow_right}/>
+    </button>
+  </section>
+}

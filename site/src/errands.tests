@@ -1,0 +1,75 @@
+import test_tabs { css, open_tab }
+import ./playing { ask_about, open_after }
+
+with test_tabs
+
+test "Monday morning shows who's in, and how much there is to ask them" {
+  tab = open_tab("/")
+  expect tab.texts(css(".calendar p > *")) == ["Monday morning", "14 errands left"]
+  expect tab.texts(css(".door .note")) == [
+    "1 question", "At early Mass", "1 question", "Across the river", "1 question", "1 question",
+    "1 question",
+  ]
+  expect tab.is_disabled("Visit Dona Irene") and not tab.is_disabled("Visit Papa")
+}
+
+test "a question takes an errand, and turning back at the door doesn't" {
+  tab = open_tab("/")
+  tab.click("Visit Bia")
+  expect tab.texts(css(".question small")) == ["May give her a reason to go"]
+  tab.click("Visit someone else")
+  ask_about(tab, :hands_fine)
+  expect tab.texts(css(".calendar p > *")) == ["Monday morning", "13 errands left"]
+  tab.click("Walk on")
+  expect tab.texts(css(".calendar p > *")) == ["Monday afternoon", "13 errands left"]
+}
+
+test "a conversation says what it defeated and rescued, and which way the vane went" {
+  tab = open_after([:good_wage])
+  ask_about(tab, :irene_helps)
+  expect tab.is_visible("On the roof, the swallow swings toward the sea.")
+  tab.click("Walk on")
+  ask_about(tab, :irene_moving)
+  expect tab.texts(css(".outcome li")).map(it => it.lower_ascii()) == [
+    "new irene is moving inland",
+    "defeated irene can look in on him",
+    "rescued papa needs me here",
+  ]
+  expect tab.is_visible("On the roof, the swallow swings toward the town.")
+}
+
+test "a reload in the middle of a conversation keeps what she heard" {
+  tab = open_tab("/")
+  ask_about(tab, :hands_fine)
+  tab.reload()
+  expect tab.texts(css(".calendar p > *")) == ["Monday afternoon", "13 errands left"]
+}
+
+test "two tabs share one week, and can't both spend the same hour" {
+  (first, second) = (open_tab("/"), open_tab("/"))
+  second.click("Visit Papa")
+  ask_about(first, :good_wage)
+  expect second.is_visible("Monday afternoon") and second.is_disabled("Visit Papa")
+}
+
+test "a damaged save gives a new week" {
+  tab = open_after([:hands_fine])
+  tab.store(:local, "week", each(`{"asked":["atlas"]}`, "nonsense"))
+  tab.reload()
+  expect tab.is_visible("14 errands left")
+}
+
+test "the week goes on when nothing can be saved" {
+  tab = open_tab("/")
+  tab.set_storage_full(true)
+  ask_about(tab, :hands_fine)
+  tab.click("Walk on")
+  ask_about(tab, :tremor)
+  expect tab.is_visible("12 errands left")
+}
+
+test "the focus follows the scene" {
+  tab = open_tab("/")
+  tab.click("Visit Papa")
+  expect tab.is_focused(css("h2", text: "Papa"))
+}

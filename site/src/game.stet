@@ -1,0 +1,31 @@
+// The state of the page: the week, which is saved, and where in town the player is.
+import storage
+import ./reasons { Reason }
+import ./town { Person }
+import ./week { Week }
+
+pub type Scene = street | doorstep(Person) | talking(Reason)
+
+live saved = storage.slot("week", Week(), on.outside_change: leave())
+
+pub var scene = Scene.street
+
+pub live played = @saved.value
+pub live mind = @played.mind()
+
+// The clock doesn't move on until she has left the conversation.
+pub live errand = @played.asked.size - if @scene is :talking(_) { 1 } else { 0 }
+
+pub fn visit(person: Person) { show(:doorstep(person)) }
+
+pub fn leave() { show(:street) }
+
+pub fn ask(reason: Reason) {
+  if @saved.change(it => it.ask(reason)) { show(:talking(reason)) }
+}
+
+// The button that was pressed goes with the old scene, so the new one's heading takes the focus.
+fn show(next: Scene) {
+  @scene = next
+  Window.focus("scene")
+}

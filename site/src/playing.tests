@@ -1,0 +1,21 @@
+// Steps for the page tests to share.
+import json
+import test_tabs { BrowserTab, open_tab }
+import ./reasons { Reason }
+import ./script { conversation }
+import ./town { teller }
+import ./weeks { week_of }
+
+// Opens the page with these questions already asked.
+pub fn open_after(asked: [Reason]) -> BrowserTab {
+  tab = open_tab("/")
+  tab.store(:local, "week", json.encode(week_of(asked)))
+  tab.reload()
+  tab
+}
+
+// Visits whoever knows this reason, asks about it, and stays to hear the answer.
+pub fn ask_about(tab: BrowserTab, reason: Reason) {
+  tab.click("Visit {teller(reason).title}")
+  tab.click(conversation(reason).question)
+}
