@@ -37,6 +37,11 @@ body { background: var(--night) }
 }
 .journal h1 { margin: 0; font-size: 1.8rem; font-style: italic; font-weight: 400; line-height: 1.1 }
 
+.stage { display: grid; grid-template: minmax(0, 1fr) auto / minmax(0, 1fr); min-height: 0 }
+.attic { overflow: hidden; background: radial-gradient(ellipse at top, #2b3454, var(--night) 70%); color: var(--silk) }
+.hanging { width: min(100%, 122dvh); margin-inline: auto }
+.attic footer { display: flex; flex-wrap: wrap; align-items: center; justify-content: space-between; gap: 0.5rem; padding: 0.3rem 1rem 0.6rem }
+
 .scene { display: flex; flex-direction: column; gap: 0.8rem; animation: arrive 0.35s ease-out }
 .scene > p { margin: 0; line-height: 1.45 }
 .scene h2 { margin: 0; font-size: 1.25rem; outline: none }

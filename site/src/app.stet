@@ -1,4 +1,6 @@
+import widgets/tooltips
 import ./calendar { Calendar }
+import ./cobweb { Cobweb, Legend }
 import ./errands { Doorstep, Street, Talk }
 import ./game
 
@@ -13,5 +15,13 @@ view Page() {
         :talking(reason) => <Talk reason={reason}/>
       }
     </div>
+    <div class="stage">
+      <div></div>
+      <section class="attic" aria-label="Her reasons">
+        <div class="hanging"><Cobweb/></div>
+        <footer><Legend/></footer>
+      </section>
+    </div>
+    <tooltips.Tooltips/>
   </main>
 }

@@ -5,7 +5,12 @@ import ./fairness {
   is_unresolved, is_verdict_on,
 }
 
-pub type Status = standing | defeated | in_doubt
+pub table Status | word: Str {
+  standing       | "standing"
+  defeated       | "defeated"
+  in_doubt       | "in doubt"
+}
+
 pub type Verdict<R> = Map<R, Status>
 
 pub data Objection<R> { from: R, to: R }

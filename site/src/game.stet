@@ -12,6 +12,8 @@ pub var scene = Scene.street
 
 pub live played = @saved.value
 pub live mind = @played.mind()
+pub live loose_ends = @played.loose_ends()
+pub live newest: Reason? = @played.asked.last()
 
 // The clock doesn't move on until she has left the conversation.
 pub live errand = @played.asked.size - if @scene is :talking(_) { 1 } else { 0 }

@@ -1,0 +1,42 @@
+import test_tabs { css, open_tab }
+import ./playing { open_after }
+
+with test_tabs
+
+test "she begins with two motives and no objections" {
+  tab = open_tab("/")
+  expect tab.texts(css(".standing[data-pull=stay] .label")) == ["Papa needs me here"]
+  expect tab.texts(css(".standing[data-pull=go] .label")) == ["This could be my life’s work"]
+  expect (tab.count(css(".reason")), tab.count(css(".objection")), tab.count(css(".knot")))
+    == (2, 0, 8)
+}
+
+test "cards and threads show what stands, what has fallen and what's in doubt" {
+  tab = open_after([:closing, :irene_helps, :irene_moving, :reprieve, :good_wage])
+  expect tab.texts(css(".standing > .label"))
+    == ["Papa needs me here", "Irene is moving inland", "I could send money home"]
+  expect tab.texts(css(".defeated > .label")) == ["Irene can look in on him"]
+  expect tab.texts(css(".in_doubt > .label")) == [
+    "This could be my life’s work",
+    "The observatory is closing",
+    "The minister will keep it open",
+  ]
+  expect tab.texts(css(".weight")).map(it => it.lower_ascii()) == ["stay ●●●", "go ●", "go ●●●"]
+  expect tab.texts(css(".newest .label")) == ["I could send money home"]
+
+  expect tab.attribute(css(".objection.standing path"), "d")
+    == layout.thread(:irene_moving, :irene_helps).path()
+  expect tab.attribute(css(".objection.defeated path"), "d")
+    == layout.thread(:irene_helps, :papa_needs_me).path()
+  expect tab.count(css(".objection.in_doubt")) == 3
+  expect tab.attribute(css(".tether.in_doubt"), "d") == layout.tether(:real_work).path()
+}
+
+test "a loose end leads to whoever can answer it, if they're in" {
+  tab = open_tab("/")
+  expect tab.attribute("Dona Irene would know. At early Mass.", "aria-disabled") == "true"
+  tab.press_in("Dona Irene would know. At early Mass.", "enter")
+  expect tab.is_visible("Whom should she visit?")
+  tab.click("Ask Papa: “How are your hands, really?”")
+  expect tab.texts(css("#scene")) == ["Papa"] and tab.is_visible("14 errands left")
+}

@@ -1,0 +1,158 @@
+// Where each reason hangs in the web, and how the threads run between them. A reason always has
+// the same place, so the same reasons give the same picture in any order.
+import math { tau }
+import ./argument { Objection }
+import ./reasons { Reason, objections }
+
+pub const width = 1080.0
+pub const height = 540.0
+pub const card_width = 120.0
+pub const card_height = 52.0
+
+pub data Point { x: F64, y: F64 }
+
+pub fn Point.new(x: F64, y: F64) -> Point { Point { x, y } }
+
+pub fn Point.text(self) -> Text { "{@x.to_fixed(1)},{@y.to_fixed(1)}" }
+
+fn Point.moved(self, across: F64, down: F64) -> Point { Point(@x + across, @y + down) }
+
+// The foot of the weathervane, from which the whole web hangs.
+const hub = Point(width / 2.0, 0.0)
+
+// A reason hangs one row below the one that it answers, but the circle of gossip makes a triangle.
+pub fn row(reason: Reason) -> Int {
+  answered = reason.answers else return 0
+  if reason == :irene_muddled { row(answered) } else { row(answered) + 1 }
+}
+
+table column(reason: Reason) -> F64 {
+  :engaged or :bia_wrong or :lobo_jilted         => -3.5
+  :in_love                                       => -3.0
+  :irene_helps or :nobody_else or :irene_muddled => -2.5
+  :papa_needs_me                                 => -1.8
+  :hands_fine or :irene_moving or :courting      => -1.5
+  :boats_need_me or :papa_covers or :tremor or :tablets => -0.5
+  :tablets_dear                                  => -0.1
+  :good_wage or :high_rent or :cottage or :married_men => 0.5
+  :signed                                        => 1.0
+  :closing or :reprieve or :minister_gone        => 1.5
+  :real_work                                     => 1.8
+  :not_good_enough or :barograph or :papa_helped or :only_polished => 2.5
+  :see_the_world                                 => 3.0
+  :running_away or :always_wanted or :mamas_dream or :atlas => 3.5
+}
+
+// The middle of a reason's card. The rows sag as silk does, and a gap parts staying from going.
+pub fn place(reason: Reason) -> Point {
+  across = column(reason) * 130.0 + column(reason).sign() * 14.0
+  hub.moved(across, 108.0 + F64(row(reason)) * 99.0 - across * across / 5500.0)
+}
+
+// A cubic Bézier curve.
+pub data Thread { start: Point, leaving: Point, arriving: Point, end: Point }
+
+pub fn Thread.path(self) -> Text {
+  "M{@start.text()} C{@leaving.text()} {@arriving.text()} {@end.text()}"
+}
+
+pub fn Thread.arrowhead(self) -> Text {
+  (dx, dy) = (@arriving.x - @end.x, @arriving.y - @end.y)
+  (x, y) = (dx / dx.hypot(dy), dy / dx.hypot(dy))
+  base = @end.moved(11.0 * x, 11.0 * y)
+  "{@end.text()} {base.moved(5.0 * y, -5.0 * x).text()} {base.moved(-5.0 * y, 5.0 * x).text()}"
+}
+
+// The thread by which a motive pulls on the weathervane.
+pub fn tether(motive: Reason) -> Thread {
+  end = place(motive).moved(0.0, -card_height / 2.0)
+  Thread {
+    start: hub,
+    leaving: hub.moved((end.x - hub.x) * 0.3, end.y * 0.55),
+    arriving: end.moved(0.0, -58.0),
+    end,
+  }
+}
+
+// The thread from an objection to the reason that it objects to.
+pub fn thread(from: Reason, to: Reason) -> Thread {
+  (source, target) = (place(from), place(to))
+  rows_down = row(to) - row(from)
+  if rows_down == 0 { return slung_below(source, target) }
+  if rows_down > 1 { return down_the_gap(source, target) }
+
+  down = F64(rows_down)
+  (start, end) =
+    (source.moved(0.0, down * card_height / 2.0), target.moved(0.0, -down * card_height / 2.0))
+  if objections.has(Objection { from: to, to: from }) {
+    half_circle(start, end, down)
+  } else {
+    direct(start, end, down)
+  }
+}
+
+// Each end leans toward the other, so that two threads never meet a card at the same point.
+fn direct(from: Point, to: Point, down: F64) -> Thread {
+  lean = (to.x - from.x) / 4.0
+  (start, end) = (from.moved(lean, 0.0), to.moved(-lean, 0.0))
+  Thread {
+    start,
+    leaving: start.moved(lean / 2.0, down * 20.0),
+    arriving: end.moved(-lean / 2.0, -down * 24.0),
+    end,
+  }
+}
+
+// Two reasons that object to each other bow their threads apart, and so draw a circle.
+fn half_circle(from: Point, to: Point, down: F64) -> Thread {
+  (start, end) = (from.moved(down * 14.0, 0.0), to.moved(down * 14.0, 0.0))
+  Thread {
+    start,
+    leaving: start.moved(down * 16.0, down * 13.0),
+    arriving: end.moved(down * 16.0, -down * 17.0),
+    end,
+  }
+}
+
+fn slung_below(source: Point, target: Point) -> Thread {
+  (start, end) = (source.moved(0.0, card_height / 2.0), target.moved(0.0, card_height / 2.0))
+  lean = (end.x - start.x) / 6.0
+  Thread { start, leaving: start.moved(lean, 48.0), arriving: end.moved(-lean, 48.0), end }
+}
+
+fn down_the_gap(source: Point, target: Point) -> Thread {
+  start = source.moved(-card_width / 2.0, 0.0)
+  end = Point(hub.x, target.y - card_height / 2.0)
+  Thread {
+    start,
+    leaving: Point(hub.x - 14.0, start.y + 10.0),
+    arriving: end.moved(0.0, -250.0),
+    end,
+  }
+}
+
+// The bare cobweb behind the reasons, as a path.
+pub const cobweb: Text = spin(16, 15)
+
+fn spin(spokes: Int, rings: Int) -> Text {
+  step = tau / 2.0 / F64(spokes)
+  var path = ""
+  for spoke in 1..spokes {
+    path.add("M{hub.text()} L{around_hub(step * F64(spoke), 1100.0).text()}")
+  }
+
+  for ring in 1..=rings {
+    radius = F64(ring) * (36.0 + F64(ring) * 1.6)
+    path.add("M{around_hub(0.0, radius).text()}")
+    for spoke in 1..=spokes {
+      slack = around_hub(step * (F64(spoke) - 0.5), radius * 0.95)
+      path.add("Q{slack.text()} {around_hub(step * F64(spoke), radius).text()}")
+    }
+  }
+
+  path
+}
+
+fn around_hub(angle: F64, radius: F64) -> Point {
+  hub.moved(radius * angle.cos(), radius * angle.sin())
+}

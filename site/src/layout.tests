@@ -1,0 +1,40 @@
+// How far outside a reason's card a point is. It's 0 on the edge, and negative inside.
+fn clearance(point: Point, reason: Reason) -> F64 {
+  middle = place(reason)
+  max((point.x - middle.x).abs() - card_width / 2.0, (point.y - middle.y).abs() - card_height / 2.0)
+}
+
+fn point_along(curve: Thread, t: F64) -> Point {
+  u = 1.0 - t
+  weighted = [
+    (curve.start, u * u * u),
+    (curve.leaving, 3.0 * u * u * t),
+    (curve.arriving, 3.0 * u * t * t),
+    (curve.end, t * t * t),
+  ]
+  Point(weighted.sum(it => it.0.x * it.1), weighted.sum(it => it.0.y * it.1))
+}
+
+test "every card is inside the picture, and no two overlap" {
+  for reason in Reason.all {
+    here = place(reason)
+    expect card_width / 2.0 < here.x < width - card_width / 2.0
+    expect card_height / 2.0 < here.y < height - card_height / 2.0
+    for other in Reason.all.filter(it => it != reason) {
+      there = place(other)
+      expect (here.x - there.x).abs() > card_width or (here.y - there.y).abs() > card_height
+    }
+  }
+}
+
+test "a thread runs from its objection to its target, and passes behind no card" {
+  for objection in objections {
+    curve = thread(objection.from, objection.to)
+    expect clearance(curve.start, objection.from).abs() < 0.01
+    expect clearance(curve.end, objection.to).abs() < 0.01
+    for step in 1..30 {
+      point = point_along(curve, F64(step) / 30.0)
+      expect Reason.all.all(it => clearance(point, it) > 0.0)
+    }
+  }
+}
