@@ -3,6 +3,7 @@ import ./calendar { Calendar }
 import ./cobweb { Cobweb, Legend }
 import ./errands { Doorstep, Street, Talk }
 import ./game
+import ./sky { Sky }
 
 view Page() {
   <main class="game light">
@@ -16,7 +17,7 @@ view Page() {
       }
     </div>
     <div class="stage">
-      <div></div>
+      <Sky/>
       <section class="attic" aria-label="Her reasons">
         <div class="hanging"><Cobweb/></div>
         <footer><Legend/></footer>

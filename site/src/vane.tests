@@ -1,0 +1,51 @@
+import test_tabs { BrowserTab, css, open_tab, wait }
+import ./playing { ask_about, open_after }
+
+with test_tabs
+
+// How far the arrow's tip is to the right of the pole. It's 118 long, so that's 118 sin(heading).
+fn tip(tab: BrowserTab) -> F64 {
+  points = tab.attribute(css(".arrow"), "points") else panic("the arrow has no points")
+  points.cut(',').0.to_float() else panic("the arrow's tip isn't a number")
+}
+
+test "the vane swings to the sea when the neighbor can help, and back when she's moving" {
+  tab = open_after([:not_good_enough])
+  expect tab.texts(css(".sign")).map(it => it.lower_ascii()) == ["stay 3", "go 0"]
+  expect tip(tab) == -102.2
+
+  ask_about(tab, :irene_helps)
+  wait(5s)
+  expect tip(tab) == 0.0
+  tab.click("Walk on")
+  ask_about(tab, :see_the_world)
+  wait(5s)
+  expect tab.texts(css(".sign")).map(it => it.lower_ascii()) == ["stay 0", "go 2"]
+  expect tip(tab) == 90.4
+  tab.click("Walk on")
+  ask_about(tab, :irene_moving)
+  wait(5s)
+  expect tip(tab) == -75.8
+}
+
+test "a swing that's interrupted ends where the latest reason puts it" {
+  tab = open_tab("/")
+  ask_about(tab, :hands_fine)
+  wait(200ms)
+  tab.click("Walk on")
+  ask_about(tab, :in_love)
+  wait(5s)
+  expect tip(tab) == 75.8
+}
+
+test "a doubt makes the vane tremble, but it stays nearest to its own mark" {
+  tab = open_after([:closing, :good_wage, :reprieve])
+  var tips = List<F64>()
+  for _ in 0..20 {
+    wait(150ms)
+    tips.push(tip(tab))
+  }
+
+  // Her lean is -2, whose mark is at -50°, and these are the tips at -55° and -45°.
+  expect tips.all(it => -96.7 < it < -83.4) and tips.any(it => it != tips[0])
+}
