@@ -30,18 +30,19 @@ data Plate { corners: List<Corner>, lightness: F64 }
 // These are one half of the bird, and the other half is their mirror image.
 const plates: List<Plate> = [
   // The head and the throat.
-  Plate { corners: [(92, 8, 0), (62, 24, 0), (60, 8, 13)], lightness: 56 },
-  Plate { corners: [(92, 8, 0), (60, 8, 13), (56, -7, 0)], lightness: 36 },
+  Plate { corners: [(78, 53, 0), (48, 68, 0), (46, 52, 13)], lightness: 56 },
+  Plate { corners: [(48, 68, 0), (27, 54, 0), (46, 52, 13)], lightness: 48 },
+  Plate { corners: [(78, 53, 0), (46, 52, 13), (55, 34, 0)], lightness: 35 },
   // The back and the breast.
-  Plate { corners: [(62, 24, 0), (14, 21, 0), (12, 6, 17), (60, 8, 13)], lightness: 46 },
-  Plate { corners: [(60, 8, 13), (12, 6, 17), (12, -16, 0), (56, -7, 0)], lightness: 80 },
-  Plate { corners: [(14, 21, 0), (-52, 8, 0), (-44, 6, 6), (12, 6, 17)], lightness: 40 },
-  Plate { corners: [(12, 6, 17), (-44, 6, 6), (-46, 3, 0), (12, -16, 0)], lightness: 71 },
+  Plate { corners: [(27, 54, 0), (-2, 32, 0), (14, 18, 19), (46, 52, 13)], lightness: 43 },
+  Plate { corners: [(46, 52, 13), (14, 18, 19), (28, 2, 0), (55, 34, 0)], lightness: 86 },
+  Plate { corners: [(-2, 32, 0), (-42, 0, 0), (-36, -6, 7), (14, 18, 19)], lightness: 39 },
+  Plate { corners: [(14, 18, 19), (-36, -6, 7), (-30, -16, 0), (28, 2, 0)], lightness: 76 },
   // The wing.
-  Plate { corners: [(46, 15, 8), (44, 48, 52), (10, 44, 50), (0, 13, 9)], lightness: 58 },
-  Plate { corners: [(44, 48, 52), (-44, 66, 122), (10, 44, 50)], lightness: 45 },
+  Plate { corners: [(28, 44, 12), (22, 76, 50), (-4, 38, 54), (2, 18, 16)], lightness: 59 },
+  Plate { corners: [(22, 76, 50), (-56, 66, 126), (-4, 38, 54)], lightness: 47 },
   // One fork of the tail.
-  Plate { corners: [(-40, 8, 0), (-42, 6, 7), (-128, 20, 34), (-72, 9, 0)], lightness: 50 },
+  Plate { corners: [(-38, 2, 0), (-32, -6, 9), (-108, -52, 34), (-54, -26, 0)], lightness: 50 },
 ]
 
 pub data Facet { outline: Text, lightness: F64, nearness: F64 }

@@ -26,11 +26,11 @@ pub view Vane() {
   }
 
   <g class="vane">
-    <path class="iron pole" d="M0,4 V-168"/>
+    <path class="iron pole" d="M0,4 V-176"/>
     <Arm side={:stay}/>
     <Arm side={:go}/>
-    <g transform="translate(0 -118)"><Dial heading={@swing.heading}/></g>
-    <g class="swallow" transform="translate(0 -176)">
+    <g transform="translate(0 -110)"><Dial heading={@swing.heading}/></g>
+    <g class="swallow" transform="translate(0 -174)">
       for at, facet in swallow.facets(@swing.heading) key at {
         <polygon points={facet.outline} fill="hsl(22 68% {facet.lightness}%)"/>
       }

@@ -49,3 +49,11 @@ test "a doubt makes the vane tremble, but it stays nearest to its own mark" {
   // Her lean is -2, whose mark is at -50°, and these are the tips at -55° and -45°.
   expect tips.all(it => -96.7 < it < -83.4) and tips.any(it => it != tips[0])
 }
+
+test "the sky keeps its hour until she leaves the conversation" {
+  tab = open_tab("/")
+  ask_about(tab, :hands_fine)
+  expect tab.count(css(".sky.morning")) == 1
+  tab.click("Walk on")
+  expect tab.count(css(".sky.afternoon")) == 1
+}
