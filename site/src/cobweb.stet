@@ -2,6 +2,7 @@
 import ./argument { Status }
 import ./game
 import ./layout
+import ./portraits { Portrait }
 import ./reasons { Reason, objections }
 import ./script { conversation }
 import ./town { teller }
@@ -87,6 +88,7 @@ view LooseEnd(reason: Reason) {
     style.top="{top(reason)}%"
     on.click={if @is_in { game.visit(@person) }}
   >
+    <Portrait person={@person}/>
     <span class="mark">"?"</span>
   </button>
 }

@@ -1,17 +1,19 @@
 .premise strong { font-weight: inherit; font-style: italic }
 ul { margin: 0; padding: 0; list-style: none }
 li { margin: 0 }
+.doors { --portrait-size: 2.9rem }
 .doors li + li { border-top: 1px solid var(--rule) }
 
 .door { display: flex; align-items: center; gap: 0.75rem; width: 100%; padding: 0.45rem 0.4rem; opacity: 1 }
 .door:enabled:hover { background: var(--card-paper) }
 .door:disabled { color: var(--faded) }
+.door:disabled :global(.portrait) { opacity: 0.45; filter: grayscale(0.8) }
 .who { display: grid; flex: none; line-height: 1.2; text-align: start }
 small { color: var(--faded); font-size: 0.88rem }
 .note { margin-inline-start: auto; color: var(--rust); font-size: 0.9rem; text-align: end }
 .door:disabled .note { color: inherit; font-style: italic }
 
-.host { display: flex; align-items: center; gap: 1rem }
+.host { --portrait-size: 5.5rem; display: flex; align-items: center; gap: 1rem }
 .host h2 { font-size: 1.6rem }
 .host p { margin: 0; color: var(--faded) }
 

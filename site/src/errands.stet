@@ -2,6 +2,7 @@
 import icons { Icon }
 import ./changes
 import ./game
+import ./portraits { Portrait }
 import ./reasons { Reason }
 import ./script { conversation, doorstep }
 import ./town { Person, teller }
@@ -33,6 +34,7 @@ view Door(person: Person) {
     aria-describedby="door-{person.name}"
     on.click={game.visit(person)}
   >
+    <Portrait person={person}/>
     <span class="who"><b>{person.title}</b><small>{person.role}</small></span>
     <span class="note" id="door-{person.name}">
       if not game.played.can_find(person) {
@@ -48,6 +50,7 @@ view Door(person: Person) {
 
 view Host(person: Person) {
   <header class="host">
+    <Portrait person={person}/>
     <hgroup><h2 id="scene" tabindex="-1">{person.title}</h2><p>{person.role}</p></hgroup>
   </header>
 }
