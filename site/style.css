@@ -23,6 +23,7 @@
   --strike: #ff8a70;
 }
 
+dialog { background: var(--paper); color: var(--ink) }
 body { background: var(--night) }
 
 .game { display: grid; grid-template-columns: clamp(22rem, 29vw, 30rem) minmax(0, 1fr); height: 100dvh }

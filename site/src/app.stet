@@ -1,5 +1,6 @@
 import widgets/tooltips
 import ./calendar { Calendar }
+import ./closer_look { CloserLook }
 import ./cobweb { Cobweb, Legend }
 import ./errands { Doorstep, Street, Talk }
 import ./game
@@ -23,6 +24,7 @@ view Page() {
         <footer><Legend/></footer>
       </section>
     </div>
+    <CloserLook/>
     <tooltips.Tooltips/>
   </main>
 }

@@ -61,6 +61,7 @@ view Card(reason: Reason, status: Status) {
     style.height="{100.0 * layout.card_height / layout.height}%"
     style.transition-delay="{ripple_ms(reason)}ms"
     data-pull={if reason.is_motive() { reason.topic.side.name } else { none }}
+    on.click={game.examine(reason)}
   >
     if reason.is_motive() {
       <span class="weight">"{reason.topic.side.name} {"●".repeat(reason.topic.weight)}"</span>

@@ -10,6 +10,9 @@ live saved = storage.slot("week", Week(), on.outside_change: leave())
 
 pub var scene = Scene.street
 
+// The reason that the player is taking a closer look at.
+pub var examined: Reason? = none
+
 pub live played = @saved.value
 pub live mind = @played.mind()
 pub live loose_ends = @played.loose_ends()
@@ -26,8 +29,14 @@ pub fn ask(reason: Reason) {
   if @saved.change(it => it.ask(reason)) { show(:talking(reason)) }
 }
 
+pub fn examine(reason: Reason?) {
+  @examined = reason
+  if reason is not none { Window.focus("examined") }
+}
+
 // The button that was pressed goes with the old scene, so the new one's heading takes the focus.
 fn show(next: Scene) {
   @scene = next
+  @examined = none
   Window.focus("scene")
 }

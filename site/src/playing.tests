@@ -1,6 +1,6 @@
 // Steps for the page tests to share.
 import json
-import test_tabs { BrowserTab, open_tab }
+import test_tabs { BrowserTab, css, open_tab }
 import ./reasons { Reason }
 import ./script { conversation }
 import ./town { teller }
@@ -18,4 +18,9 @@ pub fn open_after(asked: [Reason]) -> BrowserTab {
 pub fn ask_about(tab: BrowserTab, reason: Reason) {
   tab.click("Visit {teller(reason).title}")
   tab.click(conversation(reason).question)
+}
+
+// The rows of the list that has this label. They're in lower case, since stamps are in capitals.
+pub fn listed(tab: BrowserTab, label: Str) -> List<Text> {
+  tab.texts(css("ul[aria-label='{label}'] li")).map(it => it.lower_ascii())
 }
