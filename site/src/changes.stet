@@ -1,14 +1,15 @@
-// What one conversation did to the reasons that Marta already held.
+// What one conversation did to Marta's reasons.
 import ./argument { Status }
 import ./mind { Mind }
 import ./reasons { Reason }
 
 pub data Change { key reason: Reason, now: Status }
 
-// Deeper reasons come first, so that a chain reads from the cause up to its effects.
+// Deeper reasons come first, so that a chain reads from the cause up to its effects. A new reason
+// is among them only if it doesn't stand.
 pub fn between(before: Mind, after: Mind) -> List<Change> {
   Reason.all.reversed().filter_map(reason => {
-    (was, now) = (try before.status(reason), try after.status(reason))
+    (was, now) = (before.status(reason) else :standing, try after.status(reason))
     if was == now { none } else { Change { reason, now } }
   })
 }

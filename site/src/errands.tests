@@ -73,3 +73,10 @@ test "the focus follows the scene" {
   tab.click("Visit Papa")
   expect tab.is_focused(css("h2", text: "Papa"))
 }
+
+test "a reason that's defeated as soon as she hears it says so" {
+  tab = open_after([:hands_fine, :tremor, :in_love, :tablets, :good_wage, :closing])
+  ask_about(tab, :tablets_dear)
+  expect tab.texts(css(".outcome li")).map(it => it.lower_ascii())
+    == ["new we could never afford them", "defeated we could never afford them"]
+}
