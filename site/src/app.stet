@@ -1,9 +1,11 @@
+import widgets/toasts
 import widgets/tooltips
 import ./calendar { Calendar }
 import ./closer_look { CloserLook }
 import ./cobweb { Cobweb, Legend }
 import ./errands { Doorstep, Street, Talk }
 import ./game
+import ./last_night { LastNight }
 import ./sky { Sky }
 
 view Page() {
@@ -12,6 +14,7 @@ view Page() {
       <h1>"Should Marta Leave Town"</h1>
       <Calendar/>
       match game.scene {
+        :street if game.played.is_over() => <LastNight/>
         :street => <Street/>
         :doorstep(person) => <Doorstep person={person}/>
         :talking(reason) => <Talk reason={reason}/>
@@ -25,6 +28,7 @@ view Page() {
       </section>
     </div>
     <CloserLook/>
+    <toasts.ToastList/>
     <tooltips.Tooltips/>
   </main>
 }

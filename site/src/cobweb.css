@@ -37,7 +37,7 @@
 }
 .reason[data-pull="stay"] { --tint: var(--stay) }
 .reason[data-pull="go"] { --tint: var(--go) }
-.reason.newest { box-shadow: 0 0 2.2cqw 0.3cqw #ffe9b880 }
+.reason.lit { box-shadow: 0 0 0 2px var(--night), 0 0 0 4px #ffe9b8, 0 0 2.2cqw 0.3cqw #ffe9b880 }
 .reason:focus-visible { outline: 2px solid white; outline-offset: 3px }
 
 :is(.reason, .swatch).defeated { border-color: #4b5573; background: #1d243a; color: #a3acc7 }

@@ -53,7 +53,7 @@ view Threads() {
 view Card(reason: Reason, status: Status) {
   <button
     class="plain reason {status.name}"
-    class.newest={game.newest == reason}
+    class.lit={game.lit == reason}
     aria-label="{reason.label}: {status.word}"
     style.left="{left(reason)}%"
     style.top="{top(reason)}%"

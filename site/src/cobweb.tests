@@ -1,5 +1,5 @@
 import test_tabs { css, open_tab }
-import ./playing { open_after }
+import ./playing { ask_about, open_after }
 
 with test_tabs
 
@@ -12,7 +12,8 @@ test "she begins with two motives and no objections" {
 }
 
 test "cards and threads show what stands, what has fallen and what's in doubt" {
-  tab = open_after([:closing, :irene_helps, :irene_moving, :reprieve, :good_wage])
+  tab = open_after([:closing, :irene_helps, :irene_moving, :reprieve])
+  ask_about(tab, :good_wage)
   expect tab.texts(css(".standing > .label"))
     == ["Papa needs me here", "Irene is moving inland", "I could send money home"]
   expect tab.texts(css(".defeated > .label")) == ["Irene can look in on him"]
@@ -22,7 +23,7 @@ test "cards and threads show what stands, what has fallen and what's in doubt" {
     "The minister will keep it open",
   ]
   expect tab.texts(css(".weight")).map(it => it.lower_ascii()) == ["stay ●●●", "go ●", "go ●●●"]
-  expect tab.texts(css(".newest .label")) == ["I could send money home"]
+  expect tab.texts(css(".lit .label")) == ["I could send money home"]
 
   expect tab.attribute(css(".objection.standing path"), "d")
     == layout.thread(:irene_moving, :irene_helps).path()

@@ -110,7 +110,8 @@ pub view Talk(reason: Reason) {
       <p>{changes.swing(@before, game.mind)}</p>
     </div>
     <button class="primary" on.click={game.leave()}>
-      "Walk on"<Icon name={icons.arrow_right}/>
+      if game.played.is_over() { "Go home and write" } else { "Walk on" }
+      <Icon name={icons.arrow_right}/>
     </button>
   </section>
 }

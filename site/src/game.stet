@@ -13,10 +13,14 @@ pub var scene = Scene.street
 // The reason that the player is taking a closer look at.
 pub var examined: Reason? = none
 
+// The reason whose sentence in the letter is under the pointer.
+var pointed_at: Reason? = none
+
 pub live played = @saved.value
 pub live mind = @played.mind()
 pub live loose_ends = @played.loose_ends()
 pub live newest: Reason? = @played.asked.last()
+pub live lit: Reason? = if @scene is :talking(reason) { reason } else { @pointed_at }
 
 // The clock doesn't move on until she has left the conversation.
 pub live errand = @played.asked.size - if @scene is :talking(_) { 1 } else { 0 }
@@ -34,9 +38,12 @@ pub fn examine(reason: Reason?) {
   if reason is not none { Window.focus("examined") }
 }
 
+pub fn point_at(reason: Reason?) { @pointed_at = reason }
+
 // The button that was pressed goes with the old scene, so the new one's heading takes the focus.
 fn show(next: Scene) {
   @scene = next
   @examined = none
+  @pointed_at = none
   Window.focus("scene")
 }

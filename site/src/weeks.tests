@@ -19,3 +19,15 @@ pub fn week_from(picks: [u8; 14]) -> Week {
 
   played
 }
+
+// This ends 3 to 2 for going. Her father is provided for, she loves Rui, and the job is in doubt.
+pub const leaving: List<Reason> = [
+  :closing, :irene_helps, :irene_moving, :courting, :in_love, :reprieve, :good_wage, :engaged,
+  :nobody_else, :see_the_world, :high_rent, :cottage, :running_away, :always_wanted,
+]
+
+// This ends 6 to 0 for staying.
+pub const staying: List<Reason> = [
+  :closing, :irene_helps, :irene_moving, :hands_fine, :tremor, :in_love, :good_wage, :high_rent,
+  :boats_need_me, :papa_covers, :not_good_enough, :see_the_world, :barograph, :running_away,
+]

@@ -1,0 +1,19 @@
+/* The stripes of an airmail envelope show through a clear border. */
+.letter {
+  display: grid;
+  gap: 0.55rem;
+  margin-inline: -0.6rem;
+  padding: 1rem 1.1rem;
+  border: 6px solid transparent;
+  background:
+    linear-gradient(#fffdf7 0 0) padding-box,
+    repeating-linear-gradient(-45deg, #c2452d 0 12px, #fffdf7 0 20px, #2f5596 0 32px, #fffdf7 0 40px) border-box;
+  box-shadow: 0 3px 14px #4a38142e;
+  color: #22325c;
+}
+.letter p { margin: 0; font-style: italic; line-height: 1.32; animation: ink 0.9s backwards }
+.dateline { font-size: 0.9rem; text-align: end }
+.signature { font-size: 1.45rem; text-align: end; rotate: -3deg }
+.sentence:hover { background: #ffe9b8 }
+
+@keyframes ink { from { opacity: 0; filter: blur(2px) } }
