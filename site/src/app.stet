@@ -6,6 +6,7 @@ import ./cobweb { Cobweb, Legend }
 import ./errands { Doorstep, Street, Talk }
 import ./game
 import ./last_night { LastNight }
+import ./menu { Menu }
 import ./sky { Sky }
 
 view Page() {
@@ -19,6 +20,7 @@ view Page() {
         :doorstep(person) => <Doorstep person={person}/>
         :talking(reason) => <Talk reason={reason}/>
       }
+      <Menu/>
     </div>
     <div class="stage">
       <Sky/>

@@ -33,6 +33,11 @@ pub fn ask(reason: Reason) {
   if @saved.change(it => it.ask(reason)) { show(:talking(reason)) }
 }
 
+pub fn begin_again() {
+  @saved.set(Week())
+  leave()
+}
+
 pub fn examine(reason: Reason?) {
   @examined = reason
   if reason is not none { Window.focus("examined") }

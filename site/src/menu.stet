@@ -1,0 +1,63 @@
+// The foot of the page: how Marta thinks, and a way to begin again.
+import icons { Icon }
+import widgets/dialog
+import ./game
+
+pub view Menu() {
+  var is_explaining = false
+
+  <footer class="menu">
+    <button class="ghost small" on.click={@is_explaining = true}>
+      <Icon name={icons.book_open}/>"How she thinks"
+    </button>
+    if not game.played.asked.is_empty() {
+      <button class="ghost small" on.click={offer_new_week()}>
+        <Icon name={icons.rotate_ccw}/>"Back to Monday"
+      </button>
+    }
+  </footer>
+  if @is_explaining { <Rules on.close={@is_explaining = false}/> }
+  <dialog.ConfirmDialog/>
+}
+
+action offer_new_week() {
+  skip if running
+
+  detail = "Marta will forget all that she has heard this week."
+  if await dialog.confirm(
+    "Go back to Monday?",
+    detail: detail,
+    accept: "Begin again",
+    decline: "Keep this week",
+  ) {
+    game.begin_again()
+  }
+}
+
+view Rules(on.close) {
+  <dialog.Dialog aria-label="How Marta thinks" on.close={on.close()}>
+    <div class="scene">
+      <h2 tabindex="-1" autofocus>"How Marta thinks"</h2>
+      <p>
+        "Her father needs her, unless the neighbor can help, unless the neighbor is moving. Each arrow in the web is an “unless”."
+      </p>
+      <p>
+        <span class="stamp standing">"Standing"</span>
+        " Every objection that she has heard to it is defeated."
+      </p>
+      <p>
+        <span class="stamp defeated">"Defeated"</span>
+        " An objection to it stands. Defeat them all, and it’s rescued."
+      </p>
+      <p>
+        <span class="stamp in_doubt">"In doubt"</span>
+        " It depends on a circle of objections that nothing settles."
+      </p>
+      <p>
+        "Only the motives in the top row pull on the weathervane, each by its dots, and only while they stand. On Friday night she goes if going outweighs staying. On a tie, she stays."
+      </p>
+      <p>"What she has heard matters. The order in which she heard it never does."</p>
+      <button on.click={on.close()}>"Close"</button>
+    </div>
+  </dialog.Dialog>
+}
