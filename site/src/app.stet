@@ -7,6 +7,7 @@ import ./errands { Doorstep, Street, Talk }
 import ./game
 import ./last_night { LastNight }
 import ./menu { Menu }
+import ./replay { Replay }
 import ./sky { Sky }
 
 view Page() {
@@ -19,6 +20,7 @@ view Page() {
         :street => <Street/>
         :doorstep(person) => <Doorstep person={person}/>
         :talking(reason) => <Talk reason={reason}/>
+        :replay(heard) => <Replay heard={heard}/>
       }
       <Menu/>
     </div>

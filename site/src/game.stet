@@ -1,10 +1,11 @@
 // The state of the page: the week, which is saved, and where in town the player is.
+import random
 import storage
 import ./reasons { Reason }
 import ./town { Person }
 import ./week { Week }
 
-pub type Scene = street | doorstep(Person) | talking(Reason)
+pub type Scene = street | doorstep(Person) | talking(Reason) | replay(heard: List<Reason>)
 
 live saved = storage.slot("week", Week(), on.outside_change: leave())
 
@@ -17,9 +18,13 @@ pub var examined: Reason? = none
 var pointed_at: Reason? = none
 
 pub live played = @saved.value
-pub live mind = @played.mind()
+
+// During a replay, the web and the vane show only what has been heard again so far.
+live heard: List<Reason> = if @scene is :replay(so_far) { so_far } else { @played.asked }
+
+pub live mind = week.mind_after(@heard)
 pub live loose_ends = @played.loose_ends()
-pub live newest: Reason? = @played.asked.last()
+pub live newest: Reason? = @heard.last()
 pub live lit: Reason? = if @scene is :talking(reason) { reason } else { @pointed_at }
 
 // The clock doesn't move on until she has left the conversation.
@@ -36,6 +41,20 @@ pub fn ask(reason: Reason) {
 pub fn begin_again() {
   @saved.set(Week())
   leave()
+}
+
+pub action shuffle() {
+  restart if running
+
+  var order = copy @played.asked
+  var chance = random.new(Random.below(1 << 32))
+  chance.shuffle(edit order)
+  show(:replay([]))
+  for count in 1..=order.size {
+    await sleep(750ms)
+    if @scene is not :replay(_) { return }
+    @scene = :replay(order[..count])
+  }
 }
 
 pub fn examine(reason: Reason?) {

@@ -28,6 +28,9 @@ pub view LastNight() {
     <p>"She has finished asking. She lights the lamp, and writes it straight through."</p>
     <Sheet written={@written}/>
     <div class="row">
+      <button class="primary" on.click={game.shuffle()}>
+        <Icon name={icons.shuffle}/>"Shuffle the week"
+      </button>
       <button on.click={copy_letter()}><Icon name={icons.copy_icon}/>"Copy the letter"</button>
     </div>
     <Related title="Left out of the letter" reasons={@left_out}/>

@@ -63,7 +63,7 @@ view Sea() {
 fn ground(x: Int) -> Int { max(176, 300 + (x + 110) * 31 / 100) }
 
 view Town() {
-  <path class="hill far" d="M-2000,150 Q-900,70 -560,124 T-90,227 L-200,270 H-2000"/>
+  <path class="hill far" d="M-2000,150 Q-900,70 -560,124 T-90,227 Q-190,246 -130,290 H-2000"/>
   <path class="hill" d="M-2000,168 H-510 L-110,288 L-20,335 H-2000"/>
   <g transform="translate(-428 196)">
     <path class="wall" d="M-15,0 v-74 h30 v74"/>

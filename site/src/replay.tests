@@ -1,0 +1,50 @@
+import test_tabs { css, open_tab, wait }
+import ./playing { open_after }
+import ./weeks { leaving, staying }
+
+with test_tabs
+
+test "a shuffled week takes another course, and ends in the same web" {
+  tab = open_after(leaving)
+  tab.set_frame_rate(2)
+  (standing, in_doubt) = (tab.texts(css(".reason.standing")), tab.texts(css(".reason.in_doubt")))
+  tab.click("Shuffle the week")
+  expect tab.count(css(".reason")) == 2
+
+  // Her leans were 0, -3, 0, -3, 0, -2, -2, -1, 1, -1, 1, 0, 1, -1 and 1.
+  lived = "0,0 24,42 48,0 72,42 96,0 120,28 144,28 168,14 192,-14 216,14 240,-14 264,0 288,-14 312,14 336,-14"
+  expect tab.attribute(css("polyline.lived"), "points") == lived
+
+  wait(11s)
+  shuffled = tab.attribute(css("polyline.shuffled"), "points") else ""
+  expect shuffled != lived and shuffled.ends_with(" 336,-14")
+  expect tab.texts(css(".progress")) == ["Stay 2, go 3. She would go, just the same."]
+  expect tab.texts(css(".reason.standing")) == standing
+  expect tab.texts(css(".reason.in_doubt")) == in_doubt
+}
+
+test "a replay can be restarted or left halfway, and the letter is as it was" {
+  tab = open_after(staying)
+  tab.set_frame_rate(2)
+  written = tab.texts(css(".letter"))
+  tab.click("Shuffle the week")
+  wait(2500ms)
+  expect tab.count(css(".reason")) == 5
+  tab.click("Shuffle again")
+  wait(1s)
+  expect tab.count(css(".reason")) == 3
+  tab.click("Back to the letter")
+  wait(2s)
+  expect tab.texts(css(".letter")) == written and tab.count(css(".reason")) == 16
+}
+
+test "a new week stops a replay, whichever tab begins it" {
+  tab = open_after(staying)
+  other = if each(true, false) { tab } else { open_tab("/") }
+  tab.set_frame_rate(2)
+  tab.click("Shuffle the week")
+  other.click("Back to Monday")
+  other.click("Begin again")
+  wait(2s)
+  expect tab.is_visible("Monday morning") and tab.count(css(".reason")) == 2
+}
