@@ -15,6 +15,9 @@
   --faded: #6d6354;
   --rust: #a8431f;
 
+  --secondary: #e9dcc0;
+  --accent: #e9dcc0;
+
   --night: #171d30;
   --silk: #c9d2ec;
   --stay: #f4b95f;
@@ -40,9 +43,20 @@ body { background: var(--night) }
 .menu { display: flex; justify-content: space-between; margin: auto -0.6rem 0 }
 
 .stage { display: grid; grid-template: minmax(0, 1fr) auto / minmax(0, 1fr); min-height: 0 }
-.attic { overflow: hidden; background: radial-gradient(ellipse at top, #2b3454, var(--night) 70%); color: var(--silk) }
-.hanging { width: min(100%, 122dvh); margin-inline: auto }
-.attic footer { display: flex; flex-wrap: wrap; align-items: center; justify-content: space-between; gap: 0.5rem; padding: 0.3rem 1rem 0.6rem }
+.attic {
+  position: relative;
+  container-type: inline-size;
+  background: radial-gradient(ellipse at top, #2b3454, var(--night) 70%);
+  color: var(--silk);
+}
+
+/* The zoom buttons are the only ones in the attic that aren't plain. */
+.attic button:not(.plain) { border-color: #4b5573; background: #232b47; color: var(--silk) }
+
+/* The web is twice as wide as it's high, so this keeps it to two thirds of the window's height. */
+.hanging { width: 100cqw; padding: 0 max(0px, 50cqw - 64dvh) 1.2rem }
+.attic footer { position: absolute; bottom: 0.6rem; left: 1rem; pointer-events: none }
+.attic .zoomable-frame { border: 0; border-radius: 0; background: none }
 
 .scene { display: flex; flex-direction: column; gap: 0.8rem; animation: arrive 0.35s ease-out }
 .scene > p { margin: 0; line-height: 1.45 }
@@ -75,6 +89,20 @@ body { background: var(--night) }
 .stamp.in_doubt { border-style: dashed; color: #6842b0 }
 
 @keyframes arrive { from { opacity: 0; translate: 0 6px } }
+
+/* On a screen that's upright, the roof and the web stay at the top while the story scrolls. */
+@media (max-width: 1000px) and (orientation: portrait) {
+  :root { --font-size: 1rem }
+  .game { grid-template: auto minmax(0, 1fr) / minmax(0, 1fr) }
+  .stage { grid-row: 1; grid-template-rows: 19dvh auto }
+  .journal { gap: 0.7rem; padding: 0.8rem max(1.1rem, 50vw - 17rem) }
+  .journal h1 { font-size: 1.35rem }
+}
+
+@media (max-width: 700px), (max-height: 480px) {
+  .attic footer { display: none }
+  .attic :has(> button:not(.plain)) { inset: auto auto 0.3rem 0.3rem }
+}
 
 @media (prefers-reduced-motion: reduce) {
   *, ::before, ::after { animation: none !important; transition: none !important }

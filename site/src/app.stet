@@ -1,8 +1,8 @@
 import widgets/toasts
 import widgets/tooltips
+import ./attic { Attic }
 import ./calendar { Calendar }
 import ./closer_look { CloserLook }
-import ./cobweb { Cobweb, Legend }
 import ./errands { Doorstep, Street, Talk }
 import ./game
 import ./last_night { LastNight }
@@ -26,10 +26,7 @@ view Page() {
     </div>
     <div class="stage">
       <Sky/>
-      <section class="attic" aria-label="Her reasons">
-        <div class="hanging"><Cobweb/></div>
-        <footer><Legend/></footer>
-      </section>
+      <Attic/>
     </div>
     <CloserLook/>
     <toasts.ToastList/>

@@ -37,13 +37,13 @@
 }
 .reason[data-pull="stay"] { --tint: var(--stay) }
 .reason[data-pull="go"] { --tint: var(--go) }
-.reason.lit { box-shadow: 0 0 0 2px var(--night), 0 0 0 4px #ffe9b8, 0 0 2.2cqw 0.3cqw #ffe9b880 }
+.reason.lit { box-shadow: 0 0 0 0.2cqw var(--night), 0 0 0 0.4cqw #ffe9b8, 0 0 2.2cqw 0.3cqw #ffe9b880 }
 .reason:focus-visible { outline: 2px solid white; outline-offset: 3px }
 
-:is(.reason, .swatch).defeated { border-color: #4b5573; background: #1d243a; color: #a3acc7 }
+:is(.reason, .swatch).defeated { border-color: #4b5573; background: #1d243a; color: #b4bcd4 }
 :is(.reason, .swatch).in_doubt { border: 1.5px dashed var(--doubt); background: #372e5c; color: #eadfff }
 .reason.defeated { rotate: -3deg }
-.reason.defeated .label { text-decoration: line-through 1px #ff8a70b0 }
+.reason.defeated .label { text-decoration: line-through 1px #ff8a7080 }
 .reason.in_doubt .label { font-style: italic }
 
 .weight {
@@ -82,7 +82,12 @@
 .legend { display: flex; flex-wrap: wrap; gap: 0.2rem 1rem; margin: 0; padding: 0; font: 0.78rem var(--font-label) }
 .legend li { display: flex; align-items: center; gap: 0.35rem; margin: 0 }
 .legend b { color: var(--strike) }
+.hint { opacity: 0.7 }
 .swatch { width: 1.1rem; height: 0.75rem; border-radius: 3px }
+
+@container (max-width: 720px) {
+  .legend .hint { display: none }
+}
 
 @keyframes appear { from { opacity: 0 } }
 @keyframes hang { from { opacity: 0; scale: 0.5 } 70% { scale: 1.08 } }

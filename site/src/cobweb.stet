@@ -98,6 +98,7 @@ pub view Legend() {
   <ul class="legend" aria-label="Key">
     for status in Status.all { <li><i class="swatch {status.name}"></i>{status.word}</li> }
     <li><b>"→"</b>"objects to"</li>
+    <li class="hint">"Click any card to see why"</li>
   </ul>
 }
 

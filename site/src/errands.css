@@ -36,3 +36,13 @@ small { color: var(--faded); font-size: 0.88rem }
 .outcome { display: grid; gap: 0.6rem; padding: 0.9rem 0; border-block: 1px solid var(--rule) }
 .outcome ul { display: grid; gap: 0.35rem }
 .outcome p { margin: 0; color: var(--faded); font-style: italic }
+
+@media (max-width: 700px) {
+  .host { --portrait-size: 3.4rem }
+  .host h2 { font-size: 1.3rem }
+}
+
+@media (max-height: 780px) {
+  .doors { --portrait-size: 2.4rem }
+  .door { padding-block: 0.25rem }
+}

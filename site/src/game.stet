@@ -69,5 +69,6 @@ fn show(next: Scene) {
   @scene = next
   @examined = none
   @pointed_at = none
+  Window.scroll("journal", 0, 0)
   Window.focus("scene")
 }
