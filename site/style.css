@@ -15,8 +15,8 @@
   --faded: #6d6354;
   --rust: #a8431f;
 
-  --secondary: #e9dcc0;
-  --accent: #e9dcc0;
+  --secondary: #eee1c6;
+  --accent: #eee1c6;
 
   --night: #171d30;
   --silk: #c9d2ec;
