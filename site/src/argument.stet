@@ -19,6 +19,8 @@ pub data Objection<R> { from: R, to: R }
 pub fn judge<R: Key + Copy>(held: [R], objections: [Objection<R>]) -> Verdict<R> {
   claim is_verdict_on(held, result)
   claim is_fair(result, objections)
+  claim terminates
+  claim never panics
 
   claim every circle: List<R> {
     if is_unresolved(circle, result, objections) { is_all_in_doubt(circle, result) }
@@ -34,6 +36,7 @@ pub fn judge<R: Key + Copy>(held: [R], objections: [Objection<R>]) -> Verdict<R>
   // Every reason starts in doubt, and leaves it only when its objections force it to.
   var verdict = all_in_doubt(held)
   loop {
+    decreases verdict.values().count(status => status == :in_doubt)
     invariant is_verdict_on(held, verdict)
     invariant every it, status in verdict {
       if status == :standing { every_objection_fell(it, verdict, objections) }
