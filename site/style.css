@@ -15,8 +15,8 @@
   --faded: #6d6354;
   --rust: #a8431f;
 
-  --secondary: #eee1c6;
-  --accent: #eee1c6;
+  --secondary: #f2e6cc;
+  --accent: #f2e6cc;
 
   --night: #171d30;
   --silk: #c9d2ec;
@@ -60,6 +60,7 @@ body { background: var(--night) }
 
 .scene { display: flex; flex-direction: column; gap: 0.8rem; animation: arrive 0.35s ease-out }
 .scene > p { margin: 0; line-height: 1.45 }
+.scene button:not(.plain, .ghost, .primary) { border: 1px solid var(--rule) }
 .scene h2 { margin: 0; font-size: 1.25rem; outline: none }
 .scene h3 {
   margin: 0.4rem 0 0;
