@@ -57,6 +57,8 @@ pub fn judge<R: Key + Copy>(held: [R], objections: [Objection<R>]) -> Verdict<R>
     }
 
     (reason, forced) = next_to_settle(verdict, objections) else return verdict
+
+    // This reason is in no unresolved circle, and every fair verdict gives it the same status.
     prove every circle: List<R> {
       if is_unresolved(circle, verdict, objections) { not circle.has(reason) }
     } by {
@@ -82,12 +84,7 @@ fn all_in_doubt<R: Key + Copy>(held: [R]) -> Verdict<R> {
   claim every _, status in result { status == :in_doubt }
 
   var verdict = Map<R, Status>()
-  for at, reason in held {
-    invariant every it: R { verdict.has(it) == held[..at].has(it) }
-    invariant every _, status in verdict { status == :in_doubt }
-
-    verdict[reason] = :in_doubt
-  }
+  for reason in held { verdict[reason] = :in_doubt }
 
   verdict
 }
