@@ -15,8 +15,8 @@
   --faded: #6d6354;
   --rust: #a8431f;
 
-  --secondary: #f2e6cc;
-  --accent: #f2e6cc;
+  --secondary: #fffaf0;
+  --accent: #fffaf0;
 
   --night: #171d30;
   --silk: #c9d2ec;
