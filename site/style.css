@@ -15,9 +15,6 @@
   --faded: #6d6354;
   --rust: #a8431f;
 
-  --secondary: #fffaf0;
-  --accent: #fffaf0;
-
   --night: #171d30;
   --silk: #c9d2ec;
   --stay: #f4b95f;
@@ -27,6 +24,7 @@
 }
 
 dialog { background: var(--paper); color: var(--ink) }
+button.ghost:hover { background: var(--card-paper) }
 body { background: var(--night) }
 
 .game { display: grid; grid-template-columns: clamp(22rem, 29vw, 30rem) minmax(0, 1fr); height: 100dvh }
@@ -60,7 +58,7 @@ body { background: var(--night) }
 
 .scene { display: flex; flex-direction: column; gap: 0.8rem; animation: arrive 0.35s ease-out }
 .scene > p { margin: 0; line-height: 1.45 }
-.scene button:not(.plain, .ghost, .primary) { border: 1px solid var(--rule) }
+.scene button:not(.plain, .ghost, .primary) { border: 1px solid var(--rule); background: var(--card-paper) }
 .scene h2 { margin: 0; font-size: 1.25rem; outline: none }
 .scene h3 {
   margin: 0.4rem 0 0;
