@@ -14,6 +14,8 @@ test "a card explains itself, and its objections can be followed down the chain"
   expect tab.texts(css(".why")) == ["It’s defeated, because an objection to it stands."]
   expect listed(tab, "Objections to it") == ["standing irene is moving inland"]
   expect listed(tab, "It objects to") == ["standing papa needs me here"]
+  expect tab.texts(css("dialog h3"))[2].lower_ascii() == "where it came from: dona irene"
+  expect tab.has_text(css(".source"), "I already cook for four")
   tab.press("escape")
   expect tab.count(css(".why")) == 0
 }

@@ -80,3 +80,13 @@ test "a reason that's defeated as soon as she hears it says so" {
   expect tab.texts(css(".outcome li")).map(it => it.lower_ascii())
     == ["new we could never afford them", "defeated we could never afford them"]
 }
+
+test "midweek, the calendar and the doors count right, and each question names what it tests" {
+  tab = open_after([:closing, :irene_helps, :in_love])
+  expect tab.texts(css(".calendar p > *")) == ["Tuesday morning", "11 errands left"]
+  expect (tab.count(css(".calendar i")), tab.count(css(".calendar .spent"))) == (14, 3)
+  expect tab.texts(css("#door-lobo")) == ["2 questions"]
+  tab.click("Visit Senhor Lobo")
+  expect tab.texts(css(".question small"))
+    == ["Tests “Irene can look in on him”", "Tests “The observatory is closing”"]
+}

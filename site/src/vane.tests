@@ -57,3 +57,9 @@ test "the sky keeps its hour until she leaves the conversation" {
   tab.click("Walk on")
   expect tab.count(css(".sky.afternoon")) == 1
 }
+
+test "the sign for going is on the right, where the arrow points when she leans that way" {
+  tab = open_after([:hands_fine])
+  expect tip(tab) == 102.2
+  expect tab.attribute(css(".sign.go"), "transform") == "translate(162 -54)"
+}
