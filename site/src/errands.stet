@@ -67,7 +67,6 @@ pub view Doorstep(person: Person) {
   </section>
 }
 
-// A question can't be taken back, so it ignores the second half of a double click on a door.
 view Question(reason: Reason) {
   live question = conversation(reason).question
 
@@ -75,7 +74,7 @@ view Question(reason: Reason) {
     class="plain question"
     aria-label={@question}
     aria-describedby="aim-{reason.name}"
-    on.click={if event.click_count < 2 { game.ask(reason) }}
+    on.click={game.ask(reason)}
   >
     <span>"“{@question}”"</span>
     <small id="aim-{reason.name}">
