@@ -34,8 +34,8 @@ table column(reason: Reason) -> F64 {
   :hands_fine or :irene_moving or :courting      => -1.5
   :boats_need_me or :papa_covers or :tremor or :tablets => -0.5
   :tablets_dear                                  => -0.1
-  :good_wage or :high_rent or :cottage or :married_men => 0.5
-  :signed                                        => 1.0
+  :good_wage or :high_rent or :cottage or :married_men => 0.42
+  :signed                                        => 0.96
   :closing or :reprieve or :minister_gone        => 1.5
   :real_work                                     => 1.8
   :not_good_enough or :barograph or :papa_helped or :only_polished => 2.5
@@ -80,6 +80,7 @@ pub fn thread(from: Reason, to: Reason) -> Thread {
   rows_down = row(to) - row(from)
   if rows_down == 0 { return slung_below(source, target) }
   if rows_down > 1 { return down_the_gap(source, target) }
+  if rows_down < -1 { return up_between_columns(source, target) }
 
   down = F64(rows_down)
   (start, end) =
@@ -129,6 +130,12 @@ fn down_the_gap(source: Point, target: Point) -> Thread {
     arriving: end.moved(0.0, -250.0),
     end,
   }
+}
+
+fn up_between_columns(source: Point, target: Point) -> Thread {
+  start = source.moved(0.0, -card_height / 2.0)
+  end = target.moved(12.0 - card_width / 2.0, card_height / 2.0)
+  Thread { start, leaving: start.moved(0.0, -170.0), arriving: end.moved(-26.0, 36.0), end }
 }
 
 // The bare cobweb behind the reasons, as a path.

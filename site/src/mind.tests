@@ -30,4 +30,11 @@ test "the wage overseas would pay for her father's tablets" {
   expect Mind(illness + [:good_wage, :high_rent]).stands(:papa_needs_me)
 }
 
+test "the paper and the minister leave the job in doubt, until she has it in writing" {
+  rumors: List<Reason> = [:real_work, :closing, :reprieve]
+  expect Mind(rumors).status(:real_work) == :in_doubt
+  expect Mind(rumors + [:minister_gone]).status(:real_work) == :defeated
+  expect Mind(rumors + [:minister_gone, :signed]).stands(:real_work)
+}
+
 expect Mind([]).decision() == :stay

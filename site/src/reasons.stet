@@ -55,13 +55,14 @@ pub table Reason  | topic: Topic | answers: Reason? | label: Str {
 
 pub Reason is Json
 
-// These objections close the circles, and tie one topic to another.
+// These further objections close circles, break one, and tie topics to each other.
 const crossings: List<Objection<Reason>> = [
   Objection { from: :bia_wrong, to: :irene_muddled },
   Objection { from: :closing, to: :reprieve },
   Objection { from: :always_wanted, to: :mamas_dream },
   Objection { from: :tremor, to: :papa_covers },
   Objection { from: :good_wage, to: :tablets_dear },
+  Objection { from: :signed, to: :closing },
   Objection { from: :signed, to: :married_men },
 ]
 
