@@ -6,13 +6,13 @@ pub type Side = stay | go
 
 // Each topic has one motive, which pulls on her with the topic's weight for as long as it stands.
 // All the other reasons matter only through the motives that they defeat or rescue.
-pub table Topic | side: Side | weight: u8 | motive: Reason | title: Str {
-  rui           | :stay      | 2          | :in_love       | "Rui"
-  father        | :stay      | 3          | :papa_needs_me | "Papa"
-  boats         | :stay      | 1          | :boats_need_me | "The boats"
-  money         | :go        | 1          | :good_wage     | "The money"
-  work          | :go        | 3          | :real_work     | "The work"
-  world         | :go        | 2          | :see_the_world | "The world"
+pub table Topic | side: Side | weight: u8 | motive: Reason {
+  rui           | :stay      | 2          | :in_love
+  father        | :stay      | 3          | :papa_needs_me
+  boats         | :stay      | 1          | :boats_need_me
+  money         | :go        | 1          | :good_wage
+  work          | :go        | 3          | :real_work
+  world         | :go        | 2          | :see_the_world
 }
 
 // Every reason but a motive is raised against another, which Marta has to hold before she asks.
