@@ -18,7 +18,7 @@
 :is(.tether, .objection).in_doubt {
   color: var(--doubt);
   stroke-dasharray: 5 7;
-  animation: circulate 1.2s linear infinite;
+  animation: circulate 1.2s linear 10;
 }
 
 .reason, .knot { position: absolute; min-height: 0; translate: -50% -50%; animation: hang 0.5s ease-out }
