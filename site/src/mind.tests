@@ -37,4 +37,23 @@ test "the paper and the minister leave the job in doubt, until she has it in wri
   expect Mind(rumors + [:minister_gone, :signed]).stands(:real_work)
 }
 
+test "whose dream it was stays in doubt, and the world with it, until she finds the atlas" {
+  longing: List<Reason> = [:see_the_world, :running_away, :always_wanted, :mamas_dream]
+  expect longing.all(it => Mind(longing).status(it) == :in_doubt)
+  expect Mind(longing).pull(:go) == 0 and Mind(longing + [:atlas]).pull(:go) == 2
+}
+
+test "a contract in her own name gets her the cottage, and so rescues the wage" {
+  housing: List<Reason> = [:good_wage, :high_rent, :cottage, :married_men]
+  expect Mind(housing).status(:good_wage) == :defeated
+  expect Mind(housing + [:signed]).stands(:good_wage)
+}
+
+test "her father can't mind the shop with a tremor, unless the tablets steady it" {
+  shop: List<Reason> = [:boats_need_me, :papa_covers]
+  expect Mind(shop).status(:boats_need_me) == :defeated
+  expect Mind(shop + [:tremor]).stands(:boats_need_me)
+  expect Mind(shop + [:tremor, :tablets]).status(:boats_need_me) == :defeated
+}
+
 expect Mind([]).decision() == :stay

@@ -11,3 +11,44 @@ test "staying and going have the same weight to offer" {
   side = each(Side.stay, Side.go)
   expect Topic.all.filter(topic => topic.side == side).sum(topic => Int(topic.weight)) == 6
 }
+
+// The web as the conversations in script.stet tell it. It's written out a second time, and from the
+// other end of each arrow, so that reasons.stet can't lose, gain or turn an objection unnoticed.
+table told_against(reason: Reason) -> List<Reason> {
+  :in_love         => [:engaged]
+  :engaged         => [:bia_wrong, :nobody_else]
+  :bia_wrong       => [:lobo_jilted]
+  :lobo_jilted     => [:irene_muddled]
+  :irene_muddled   => [:bia_wrong]
+  :papa_needs_me   => [:irene_helps, :hands_fine]
+  :irene_helps     => [:irene_moving]
+  :irene_moving    => [:courting]
+  :hands_fine      => [:tremor]
+  :tremor          => [:tablets]
+  :tablets         => [:tablets_dear]
+  :tablets_dear    => [:good_wage]
+  :boats_need_me   => [:papa_covers]
+  :papa_covers     => [:tremor]
+  :good_wage       => [:high_rent]
+  :high_rent       => [:cottage]
+  :cottage         => [:married_men]
+  :married_men     => [:signed]
+  :real_work       => [:closing, :not_good_enough]
+  :closing         => [:reprieve, :signed]
+  :reprieve        => [:closing, :minister_gone]
+  :minister_gone   => [:signed]
+  :not_good_enough => [:barograph]
+  :barograph       => [:papa_helped]
+  :papa_helped     => [:only_polished]
+  :see_the_world   => [:running_away]
+  :running_away    => [:always_wanted]
+  :always_wanted   => [:mamas_dream]
+  :mamas_dream     => [:always_wanted, :atlas]
+  :nobody_else or :courting or :signed or :only_polished or :atlas => []
+}
+
+test "the web has every objection that the story tells, once, and no other" {
+  reason = Reason.all[each(0..Reason.all.size)]
+  objectors = objections.filter(it => it.to == reason).map(it => it.from)
+  expect objectors.sorted_by(it => Int(it)) == told_against(reason)
+}
