@@ -24,6 +24,9 @@ pub fn Mind.stands(self, reason: Reason) -> Bool { @verdict.get(reason) == :stan
 
 // The weight of the motives that stand on one side.
 pub fn Mind.pull(self, side: Side) -> Int {
+  claim result == weight_for(side, @verdict)
+  claim 0 <= result <= 6  // The vane's dial has six studs on each side.
+
   Topic.all.sum(topic => if topic.side == side and @stands(topic.motive) {
     Int(topic.weight)
   } else {
@@ -31,17 +34,49 @@ pub fn Mind.pull(self, side: Side) -> Int {
   })
 }
 
+// The weights as README.md gives them. They aren't read from Topic, so that a slip there is caught.
+pub spec fn weight_for(side: Side, verdict: Verdict<Reason>) -> Int {
+  match side {
+    :stay => 3 * counts(:papa_needs_me, verdict)
+      + 2 * counts(:in_love, verdict)
+      + counts(:boats_need_me, verdict)
+    :go => 3 * counts(:real_work, verdict)
+      + 2 * counts(:see_the_world, verdict)
+      + counts(:good_wage, verdict)
+  }
+}
+
+// A motive that's defeated, in doubt or unheard counts for nothing.
+spec fn counts(motive: Reason, verdict: Verdict<Reason>) -> Int {
+  if verdict.get(motive) == :standing { 1 } else { 0 }
+}
+
 // This is positive toward going, and negative toward staying.
-pub fn Mind.lean(self) -> Int { @pull(:go) - @pull(:stay) }
+pub fn Mind.lean(self) -> Int {
+  claim result == weight_for(:go, @verdict) - weight_for(:stay, @verdict)
+
+  @pull(:go) - @pull(:stay)
+}
 
 // She doesn't cross an ocean on a tie.
 pub fn Mind.decision(self) -> Side {
-  claim (result == :go) == (@pull(:go) > @pull(:stay))
+  claim (result == :go) == (weight_for(:go, @verdict) > weight_for(:stay, @verdict))
 
   // She never leaves home for nothing.
   claim if result == :go {
     any topic in Topic.all {
       topic.side == :go and @verdict.get(topic.motive) == :standing
+    }
+  }
+
+  // Nor does she give up a motive for going when nothing keeps her.
+  claim if result == :stay {
+    every lure in Topic.all {
+      if lure.side == :go and @verdict.get(lure.motive) == :standing {
+        any bond in Topic.all {
+          bond.side == :stay and @verdict.get(bond.motive) == :standing
+        }
+      }
     }
   }
 
