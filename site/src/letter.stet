@@ -1,5 +1,5 @@
 // The letter that Marta writes on Friday night. Its words are in wording.stet.
-import ./mind { Mind }
+import ./mind { Mind, weight_for }
 import ./reasons { Reason, Side, Topic, objections }
 
 // She writes first what decided her, then what else she learned, and last what it costs her.
@@ -12,6 +12,7 @@ pub data Letter { decision: Side, is_tie: Bool, paragraphs: List<Paragraph> }
 
 pub fn write(mind: Mind) -> Letter {
   claim result.decision == mind.decision()
+  claim result.is_tie == (weight_for(:go, mind.verdict) == weight_for(:stay, mind.verdict))
   claim every reason: Reason {
     cites(result.paragraphs, reason) == (mind.verdict.get(reason) == :standing)
   }
@@ -19,6 +20,16 @@ pub fn write(mind: Mind) -> Letter {
   // She never says one thing and then another that undermines it.
   claim every it in objections {
     not (cites(result.paragraphs, it.from) and cites(result.paragraphs, it.to))
+  }
+
+  // She never explains her answer by a motive for doing the opposite.
+  claim every it in result.paragraphs {
+    every reason in it.reasons { it.part != :because or reason.topic.side == result.decision }
+  }
+
+  claim every it in result.paragraphs { is_in_its_part(it, result.decision) }
+  claim every at in 1..result.paragraphs.size {
+    are_in_order(result.paragraphs[at - 1], result.paragraphs[at])
   }
 
   Letter { decision: mind.decision(), is_tie: mind.lean() == 0, paragraphs: paragraphs_from(mind) }
@@ -44,7 +55,24 @@ spec fn cites(paragraphs: [Paragraph], reason: Reason) -> Bool {
   any paragraph in paragraphs { paragraph.reasons.has(reason) }
 }
 
+// A motive that's cited is a cause if she follows it, and a cost if she doesn't.
+spec fn is_in_its_part(paragraph: Paragraph, decision: Side) -> Bool {
+  has_motive = paragraph.reasons.has(paragraph.topic.motive)
+  match paragraph.part {
+    :because => has_motive and paragraph.topic.side == decision
+    :learned => not has_motive
+    :despite => has_motive and paragraph.topic.side != decision
+  }
+}
+
+// Causes come first and costs come last. Within a part, the heavier topic comes first.
+spec fn are_in_order(earlier: Paragraph, later: Paragraph) -> Bool {
+  if earlier.part == later.part { return earlier.topic.weight >= later.topic.weight }
+  earlier.part == :because or later.part == :despite
+}
+
 fn paragraph_on(topic: Topic, mind: Mind) -> Paragraph {
+  claim is_in_its_part(result, mind.decision())
   claim every it: Reason {
     result.reasons.has(it) == (it.topic == topic and mind.stands(it))
   }

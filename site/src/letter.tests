@@ -18,6 +18,38 @@ test "a letter gives her reasons, then what she learned, then what it costs" {
   ]
 }
 
+test "a letter that declines gives her motives for staying, and counts the job as the cost" {
+  mind = Mind([
+    :papa_needs_me, :real_work, :in_love, :good_wage, :boats_need_me, :papa_covers, :see_the_world,
+    :running_away,
+  ])
+  expect plain_text(write(mind)).split_text("\n\n").list() == [
+    "Porto Manso, Friday night",
+    "Dear Dr. Halloran,",
+    "Thank you for choosing me. I must decline the post, and you deserve to know why.",
+    "My father is seventy-four, and he needs me.",
+    "There is a ferryman here called Rui, and I believe I love him.",
+    "I have asked a great many questions this week. {sentence(:running_away)}",
+    "My father can look after the fleet’s barometers without me.",
+    "Do not think that this costs me nothing. {sentence(:real_work)}",
+    "On the wage you offer, I could send money home every month.",
+    "The swallow on our roof is pointing up the street. Send me a postcard of your wind.",
+    "Marta Varela",
+  ]
+}
+
+test "on a tie she declines too, and the swallow points neither way" {
+  expect plain_text(write(Mind([:papa_needs_me, :real_work]))).split_text("\n\n").list() == [
+    "Porto Manso, Friday night",
+    "Dear Dr. Halloran,",
+    "I must decline the post. My reasons have come out even, and I will not cross the world on a tie.",
+    "My father is seventy-four, and he needs me.",
+    "Do not think that this costs me nothing. {sentence(:real_work)}",
+    "The swallow on our roof will not turn either way. Ask me again some year.",
+    "Marta Varela",
+  ]
+}
+
 test "she says that it was a tie only if it was" {
   expect plain_text(write(Mind([:papa_needs_me, :real_work]))).contains("on a tie")
   expect not plain_text(write(Mind([:papa_needs_me]))).contains("on a tie")
