@@ -1,5 +1,5 @@
 // The letter that Marta writes on Friday night. Its words are in wording.stet.
-import ./mind { Mind, weight_for }
+import ./mind { Mind, same_reasons_same_decision, weight_for }
 import ./reasons { Reason, Side, Topic, objections }
 
 // She writes first what decided her, then what else she learned, and last what it costs her.
@@ -37,17 +37,9 @@ pub fn write(mind: Mind) -> Letter {
 
 fn paragraphs_from(mind: Mind) -> List<Paragraph> {
   claim every reason: Reason { cites(result, reason) == mind.stands(reason) }
+  claim every it in result { identical(it, paragraph_on(it.topic, mind)) }
 
-  var paragraphs = List<Paragraph>()
-  for at, topic in Topic.all {
-    invariant every reason: Reason {
-      cites(paragraphs, reason) == (mind.stands(reason) and Int(reason.topic) < at)
-    }
-
-    paragraph = paragraph_on(topic, mind)
-    if not paragraph.reasons.is_empty() { paragraphs.push(paragraph) }
-  }
-
+  paragraphs = Topic.all.map(it => paragraph_on(it, mind)).filter(it => not it.reasons.is_empty())
   paragraphs.sorted_by(it => (Int(it.part), -Int(it.topic.weight)))
 }
 
@@ -84,4 +76,33 @@ fn paragraph_on(topic: Topic, mind: Mind) -> Paragraph {
 fn part_for(topic: Topic, mind: Mind) -> Part {
   if not mind.stands(topic.motive) { return :learned }
   if topic.side == mind.decision() { :because } else { :despite }
+}
+
+pub proof fn same_reasons_same_letter(first: [Reason], second: [Reason]) {
+  require every reason: Reason { first.has(reason) == second.has(reason) }
+
+  claim identical(write(Mind(first)), write(Mind(second)))
+
+  same_reasons_same_decision(first, second)
+  same_statuses_same_paragraphs(Mind(first), Mind(second))
+}
+
+// Two minds that heard things in different orders aren't identical, since a Map keeps its order.
+proof fn same_statuses_same_paragraphs(one: Mind, other: Mind) {
+  require every reason: Reason { one.stands(reason) == other.stands(reason) }
+  require one.decision() == other.decision()
+
+  claim identical(paragraphs_from(one), paragraphs_from(other))
+
+  prove every topic: Topic {
+    identical(paragraph_on(topic, one), paragraph_on(topic, other))
+  } by {
+    filter_same(
+      Reason.all,
+      it => it.topic == topic and one.stands(it),
+      it => it.topic == topic and other.stands(it),
+    )
+  }
+
+  map_same(Topic.all, it => paragraph_on(it, one), it => paragraph_on(it, other))
 }

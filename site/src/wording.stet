@@ -1,5 +1,6 @@
 // The words of Marta's letter.
-import ./letter { Letter }
+import ./letter { Letter, same_reasons_same_letter, write }
+import ./mind { Mind }
 import ./reasons { Reason }
 
 pub const dateline = "Porto Manso, Friday night"
@@ -44,6 +45,14 @@ pub fn plain_text(letter: Letter) -> Text {
   blocks.push(closing(letter))
   blocks.push(signature)
   blocks.join("\n\n")
+}
+
+pub proof fn same_reasons_same_words(first: [Reason], second: [Reason]) {
+  require every reason: Reason { first.has(reason) == second.has(reason) }
+
+  claim plain_text(write(Mind(first))) == plain_text(write(Mind(second)))
+
+  same_reasons_same_letter(first, second)
 }
 
 // Each sentence has to hold by itself, since any other reason may have fallen or never been heard.
