@@ -55,7 +55,8 @@ pub proof fn same_reasons_same_words(first: [Reason], second: [Reason]) {
   same_reasons_same_letter(first, second)
 }
 
-// Each sentence has to hold by itself, since any other reason may have fallen or never been heard.
+// Other reasons may have fallen or never been heard. So a sentence has to hold by itself, or refer
+// only to one that always stands when it does.
 pub table sentence(reason: Reason) -> Str {
   :in_love         => "There is a ferryman here called Rui, and I believe I love him."
   :engaged         => "I am told that Rui, our ferryman, is engaged to be married."
