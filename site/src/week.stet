@@ -1,7 +1,8 @@
 // Marta's five days: what she has asked so far, and what she can ask next.
 import json { Json }
+import ./fairness { is_all_in_doubt, is_unresolved }
 import ./mind { Mind }
-import ./reasons { Reason }
+import ./reasons { Reason, objections }
 import ./town { Day, Hour, Person, teller }
 
 pub const errands_a_day = 3
@@ -24,8 +25,16 @@ pub Week is Json
 
 pub fn Week.new() -> Week { Week { asked: [] } }
 
+// She begins with two reasons, and forgets none that she hears.
+spec fn is_held(reason: Reason, asked: [Reason]) -> Bool {
+  reason == :papa_needs_me or reason == :real_work or asked.has(reason)
+}
+
 // A conversation brings a new reason, which is a motive or else answers one that she holds.
 fn is_open(reason: Reason, asked: [Reason]) -> Bool {
+  claim result
+    == (not is_held(reason, asked) and if reason.answers is some(it) { is_held(it, asked) })
+
   if first_reasons.has(reason) or asked.has(reason) { return false }
   answered = reason.answers else return true
   first_reasons.has(answered) or asked.has(answered)
@@ -35,13 +44,31 @@ pub fn Week.day(self) -> Day { day_of(@asked.size) }
 
 pub fn Week.hour(self) -> Hour { hour_of(@asked.size) }
 
-pub fn Week.is_over(self) -> Bool { @asked.size == errands }
+pub fn Week.is_over(self) -> Bool {
+  claim @asked.size <= 14 and result == (@asked.size == 14)
+
+  @asked.size == errands
+}
 
 pub fn Week.mind(self) -> Mind { mind_after(@asked) }
 
-pub fn mind_after(asked: [Reason]) -> Mind { Mind(first_reasons + asked) }
+pub fn mind_after(asked: [Reason]) -> Mind {
+  claim every reason: Reason { result.verdict.has(reason) == is_held(reason, asked) }
+  claim every circle: List<Reason> {
+    if is_unresolved(circle, result.verdict, objections) { is_all_in_doubt(circle, result.verdict) }
+  }
+
+  Mind(first_reasons + asked)
+}
 
 pub fn Week.can_ask(self, reason: Reason) -> Bool {
+  // She can ask whoever is in, and goes after someone who's out only when that's all that's left.
+  spec is_anyone_in = any it: Reason { is_open(it, @asked) and teller(it).away != @hour() }
+  claim result
+    == (@asked.size < 14
+      and is_open(reason, @asked)
+      and (teller(reason).away != @hour() or not is_anyone_in))
+
   not @is_over() and is_open(reason, @asked) and @can_find(teller(reason))
 }
 

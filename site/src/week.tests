@@ -1,4 +1,4 @@
-import ./weeks { week_from, week_of }
+import ./weeks { leaving, week_from, week_of }
 
 test "the week begins on Monday morning, evenly balanced" {
   start = Week()
@@ -31,4 +31,9 @@ test "a saved week is refused if it repeats a reason, or answers one that isn't 
   expect json.try_decode<Week>(`{"asked":["hands_fine","tremor"]}`) is not none
   expect json.try_decode<Week>(`{"asked":["hands_fine","hands_fine"]}`) is none
   expect json.try_decode<Week>(`{"asked":["tremor"]}`) is none
+}
+
+test "a saved week is refused if it has a fifteenth conversation" {
+  expect json.try_decode<Week>("\{\"asked\":{json.encode(leaving)}}") is not none
+  expect json.try_decode<Week>("\{\"asked\":{json.encode(leaving + [:hands_fine])}}") is none
 }
