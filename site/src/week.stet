@@ -96,3 +96,30 @@ pub fn Week.ask(edit self, reason: Reason) -> Bool {
   @asked.push(reason)
   true
 }
+
+// She's never left with nothing to ask, so every week reaches its letter.
+pub proof fn never_stuck(week: Week) {
+  claim week.is_over() or any reason: Reason { week.can_ask(reason) }
+
+  // There are more reasons than a week has time for.
+  unheard = Reason.all.first_where(it => not is_held(it, week.asked)) else {
+    pigeonhole(Reason.all, it => it, first_reasons + week.asked)
+    return
+  }
+
+  leads_to_a_question(unheard, week.asked)
+}
+
+// Going up the web from a reason that she hasn't heard, one comes to a question that's open.
+proof fn leads_to_a_question(unheard: Reason, asked: [Reason]) {
+  require not is_held(unheard, asked)
+  decreases Int(unheard)
+
+  claim any reason: Reason { is_open(reason, asked) }
+
+  if unheard.answers is some(above) and not is_held(above, asked) {
+    leads_to_a_question(above, asked)
+  } else {
+    prove is_open(unheard, asked)
+  }
+}
