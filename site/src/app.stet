@@ -1,3 +1,4 @@
+import widgets/dialog
 import widgets/toasts
 import widgets/tooltips
 import ./attic { Attic }
@@ -9,6 +10,10 @@ import ./last_night { LastNight }
 import ./menu { Menu }
 import ./replay { Replay }
 import ./sky { Sky }
+
+// A week is forgotten only if the player agrees to it. Otherwise it changes only by a question.
+claim before game.begin_again() { dialog.confirm returned true }
+claim never uses Storage.set except [game.ask, game.begin_again]
 
 view Page() {
   <main class="game light">

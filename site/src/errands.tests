@@ -1,5 +1,7 @@
+import json
 import test_tabs { css, open_tab }
 import ./playing { ask_about, open_after }
+import ./weeks { leaving, week_of }
 
 with test_tabs
 
@@ -89,4 +91,33 @@ test "midweek, the calendar and the doors count right, and each question names w
   tab.click("Visit Senhor Lobo")
   expect tab.texts(css(".question small"))
     == ["Tests “Irene can look in on him”", "Tests “The observatory is closing”"]
+}
+
+test "a tab that's behind can't repeat a question, wake Papa or add a fifteenth errand" {
+  others: List<List<Reason>> = [[:hands_fine], [:good_wage], leaving]
+  elsewhere = json.encode(week_of(others[each(0..3)]))
+  tab = open_tab("/")
+  tab.click("Visit Papa")
+  tab.store(:local, "week", elsewhere, is_heard: false)
+  tab.click("How are your hands, really?")
+  expect tab.stored(:local, "week") == elsewhere
+  expect tab.count(css(".host")) == 0
+}
+
+test "a tab that's behind adds its errand to the other's, and doesn't erase it" {
+  tab = open_tab("/")
+  tab.click("Visit Mama")
+  tab.store(:local, "week", json.encode(week_of([:hands_fine])), is_heard: false)
+  tab.click("What’s out there, Mama?")
+  expect tab.stored(:local, "week") == `{"asked":["hands_fine","see_the_world"]}`
+  expect tab.texts(css(".host h2")) == ["Mama"] and tab.is_visible("12 errands left")
+}
+
+test "a conversation ends if another tab goes back to Monday" {
+  (tab, other) = (open_tab("/"), open_tab("/"))
+  ask_about(tab, :hands_fine)
+  other.click("Back to Monday")
+  other.click("Begin again")
+  expect tab.texts(css(".calendar p > *")) == ["Monday morning", "14 errands left"]
+  expect tab.is_visible("Whom should she visit?")
 }
