@@ -63,3 +63,27 @@ test "the sign for going is on the right, where the arrow points when she leans 
   expect tip(tab) == 102.2
   expect tab.attribute(css(".sign.go"), "transform") == "translate(162 -54)"
 }
+
+test "with reduced motion the swallow goes straight to its mark, and a doubt doesn't shake it" {
+  tab = open_after([:closing, :good_wage, :reprieve])
+  tab.set_reduced_motion(true)
+  ask_about(tab, :hands_fine)
+  expect tip(tab) == 75.8
+  wait(300ms)
+  expect tip(tab) == 75.8
+  expect tab.attribute(css(".swallow polygon:first-child"), "points")
+    == swallow.facets(40.0)[0].outline
+}
+
+test "the vane still settles when frames are far apart" {
+  tab = open_tab("/")
+  tab.set_frame_rate(2)
+  ask_about(tab, :hands_fine)
+  wait(1m)
+  expect tip(tab) == 102.2
+}
+
+test "a screen reader is told what the signs say" {
+  tab = open_after([:good_wage])
+  expect tab.name_of(css(".sky > svg")) == "The weathervane: 3 for staying, 4 for going"
+}
