@@ -40,6 +40,18 @@ test "a conversation says what it defeated and rescued, and which way the vane w
   expect tab.is_visible("On the roof, the swallow swings toward the town.")
 }
 
+test "a conversation that closes a circle says what it has put in doubt" {
+  tab = open_after([:closing, :good_wage])
+  ask_about(tab, :reprieve)
+  expect tab.texts(css(".outcome li")).map(it => it.lower_ascii()) == [
+    "new the minister will keep it open",
+    "in doubt the minister will keep it open",
+    "in doubt the observatory is closing",
+    "in doubt this could be my life’s work",
+  ]
+  expect tab.is_visible("On the roof, the swallow holds its course.")
+}
+
 test "a reload in the middle of a conversation keeps what she heard" {
   tab = open_tab("/")
   ask_about(tab, :hands_fine)

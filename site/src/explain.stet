@@ -1,15 +1,23 @@
 // Why a reason has the status that it has, in words.
-import ./argument { Status }
+import ./argument { Objection, Status }
 import ./mind { Mind }
 import ./reasons { Reason, objections }
 
 // The reasons that she holds against this one.
 pub fn objectors(reason: Reason, mind: Mind) -> List<Reason> {
+  claim every from: Reason {
+    result.has(from) == (mind.verdict.has(from) and objections.has(Objection { from, to: reason }))
+  }
+
   objections.filter(it => it.to == reason and mind.holds(it.from)).map(it => it.from)
 }
 
 // The reasons that she holds which this one objects to.
 pub fn targets(reason: Reason, mind: Mind) -> List<Reason> {
+  claim every to: Reason {
+    result.has(to) == (mind.verdict.has(to) and objections.has(Objection { from: reason, to }))
+  }
+
   objections.filter(it => it.from == reason and mind.holds(it.to)).map(it => it.to)
 }
 
