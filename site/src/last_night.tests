@@ -1,6 +1,8 @@
 import test_tabs { css, open_tab }
+import ./argument { Status }
 import ./playing { ask_about, listed, open_after }
-import ./weeks { leaving, staying }
+import ./reasons { objections }
+import ./weeks { leaving, staying, week_from }
 
 with test_tabs
 
@@ -28,6 +30,34 @@ test "a whole week, played by hand, ends in a letter made of what stands" {
     "in doubt the minister will keep it open",
     "defeated i’m just running from grief",
   ]
+}
+
+test "on the last night, the web, the vane and the letter all show the same mind" {
+  // A tie, and then staying and going, each with doubts and without.
+  (pick, lean) = each((0, 0), (2, -2), (1, -1), (11, 2), (10, 3))
+  played = week_from([u8(pick); 14])
+  (tab, mind) = (open_after(played.asked), played.mind())
+  expect mind.lean() == lean
+  for status in Status.all {
+    cards = Reason.all.filter(it => mind.status(it) == status)
+    expect tab.texts(css(".{status.name} > .label")) == cards.map(it => "{it.label}")
+    threads = objections.count(it => cards.has(it.from) and mind.holds(it.to))
+    expect tab.count(css(".objection.{status.name}")) == threads
+  }
+
+  (stay, go) = (mind.pull(:stay), mind.pull(:go))
+  expect tab.texts(css(".sign")).map(it => it.lower_ascii()) == ["stay {stay}", "go {go}"]
+  expect tab.is_visible(if go > stay { "Marta is leaving town" } else { "Marta is staying" })
+  expect tab.has_text(css(".letter"), "I accept") == (go > stay)
+  expect tab.has_text(css(".letter"), "out to sea") == (go > stay)
+  expect tab.has_text(css(".letter"), "up the street") == (go < stay)
+
+  standing = Reason.all.filter(it => mind.stands(it))
+  expect tab.texts(css(".sentence")).sorted()
+    == standing.map(it => "{wording.sentence(it)}").sorted()
+  expect listed(tab, "Left out of the letter").size == 16 - standing.size
+  tab.click("Copy the letter")
+  expect tab.copied() == tab.texts(css(".letter p")).join("\n\n")
 }
 
 test "the letter that's copied is the one that shows" {
