@@ -27,10 +27,13 @@ test "cards and threads show what stands, what has fallen and what's in doubt" {
 
   expect tab.attribute(css(".objection.standing path"), "d")
     == layout.thread(:irene_moving, :irene_helps).path()
+  expect tab.attribute(css(".objection.standing polygon"), "points")
+    == layout.thread(:irene_moving, :irene_helps).arrowhead()
   expect tab.attribute(css(".objection.defeated path"), "d")
     == layout.thread(:irene_helps, :papa_needs_me).path()
   expect tab.count(css(".objection.in_doubt")) == 3
   expect tab.attribute(css(".tether.in_doubt"), "d") == layout.tether(:real_work).path()
+  expect tab.attribute(css(".tether.stay"), "d") == layout.tether(:papa_needs_me).path()
 }
 
 test "a loose end leads to whoever can answer it, if they're in" {

@@ -32,6 +32,7 @@ test "a thread runs from its objection to its target, and passes behind no card"
     curve = thread(objection.from, objection.to)
     expect clearance(curve.start, objection.from).abs() < 0.01
     expect clearance(curve.end, objection.to).abs() < 0.01
+    expect curve.arrowhead().starts_with("{curve.end.text()} ")
     for step in 1..30 {
       point = point_along(curve, F64(step) / 30.0)
       expect Reason.all.all(it => clearance(point, it) > 0.0)

@@ -48,3 +48,13 @@ test "a new week stops a replay, whichever tab begins it" {
   wait(2s)
   expect tab.is_visible("Monday morning") and tab.count(css(".reason")) == 2
 }
+
+test "a replay of a week in which she stays counts its way to the same answer" {
+  tab = open_after(staying)
+  tab.set_frame_rate(2)
+  tab.click("Shuffle the week")
+  wait(1s)
+  expect tab.texts(css(".progress"))[0].starts_with("1 of 14: ")
+  wait(10s)
+  expect tab.texts(css(".progress")) == ["Stay 6, go 0. She would stay, just the same."]
+}

@@ -5,3 +5,16 @@ test out_in {
   :afternoon => [:papa, :lobo]
   :evening   => [:doctor, :bia]
 }
+
+fn told_by(person: Person) -> List<Reason> { Reason.all.filter(it => teller(it) == person) }
+
+// These go by who is speaking in each of script.stet's conversations.
+test told_by {
+  :papa   => [:papa_needs_me, :courting, :hands_fine, :papa_covers, :only_polished]
+  :irene  => [:lobo_jilted, :irene_helps, :high_rent, :mamas_dream]
+  :doctor => [:tremor, :tablets, :minister_gone, :not_good_enough, :running_away]
+  :rui    => [:in_love, :nobody_else, :boats_need_me, :married_men, :papa_helped]
+  :bia    => [:engaged, :irene_muddled, :tablets_dear, :good_wage, :atlas]
+  :lobo   => [:bia_wrong, :irene_moving, :cottage, :real_work, :closing, :reprieve, :signed, :barograph]
+  :mama   => [:see_the_world, :always_wanted]
+}

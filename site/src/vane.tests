@@ -62,6 +62,7 @@ test "the sign for going is on the right, where the arrow points when she leans 
   tab = open_after([:hands_fine])
   expect tip(tab) == 102.2
   expect tab.attribute(css(".sign.go"), "transform") == "translate(162 -54)"
+  expect (tab.count(css(".stud.go")), tab.count(css(".stud.go[cx^='-']"))) == (6, 0)
 }
 
 test "with reduced motion the swallow goes straight to its mark, and a doubt doesn't shake it" {
