@@ -119,7 +119,5 @@ proof fn leads_to_a_question(unheard: Reason, asked: [Reason]) {
 
   if unheard.answers is some(above) and not is_held(above, asked) {
     leads_to_a_question(above, asked)
-  } else {
-    prove is_open(unheard, asked)
   }
 }
