@@ -17,17 +17,25 @@ It's written in Stet, whose pages are experimental. This one has been tried only
 
 **Unresolved circles remain doubts.** It's proved that if each reason in a group is objected to from within it, and nothing that stands objects from outside, then all of them are in doubt.
 
-**The same reasons give the same decision in any order.** That's proved for the decision, for how far she leans, and for each reason's status. That the letter is the same word for word is only tested.
+Both proofs take the web as given. That the story's web has each of its 35 objections, and no other, is tested against a second list in reasons.tests, so a change to the story has to be made in both.
 
-**Her letter never relies on a defeated reason.** It's proved that its paragraphs cite all the reasons that stand and no others, that none of them objects to another, and that it carries her decision. Turning those reasons into sentences is only tested, and no check can say that a sentence means what its reason does.
+**She goes only if going outweighs staying.** It's proved that each side's pull is the sum of its standing motives, by the weights below, and that she goes exactly when going weighs more. So she never leaves without a standing motive to go, and never gives one up when no motive to stay stands.
 
-It's also proved that a week has at most fourteen conversations, and that each brings a reason that's new to her, which is a motive or else answers one that she holds.
+**The same reasons give the same decision in any order.** That's proved for the decision, for how far she leans, for each reason's status, and for the letter's text, word for word. That the page shows that same text is tested.
 
-All the rest is only tested: the adding up of weights, who's in at which hour, that a week can always be finished, saving, and all that the page draws, including the web and the vane.
+**Her letter never relies on a defeated reason.** It's proved that its paragraphs cite all the reasons that stand and no others, that none of them objects to another, and that it carries her decision and whether that was a tie. It's also proved that they begin with the standing motives that she follows, as her causes, and end with those that she doesn't, as the cost. Turning all that into words is only tested: a letter of each kind is read back in full, and each sentence has to have its own reason's telltale words. No check can say that a sentence means what its reason does.
+
+**A week is fourteen conversations.** It's proved that a week has no more than that, and that until then there's always a question that she can ask. Each brings a reason that's new to her, which is a motive or else answers one that she holds. She can ask any such question of someone who's in, and of someone who's out only if nobody who's in has one. What's judged is just her first two reasons and those that she has heard. The hours, who's out in each, and who tells what are only tested.
+
+**An errand isn't taken back by accident.** It's proved that the page begins again only after the player says yes, and the compiler checks that only that and asking a question write the save. Both rest on Stet's experimental model of a page. What those two write is only tested, as are reloading, a second tab and a damaged save.
+
+**The page explains itself truly.** It's proved that a card's two lists have just the reasons that she holds against it, and those that it objects to. It's proved that a list of changes has every reason whose status changed, and gives no wrong status. The wording, and that a conversation compares the right two minds, are only tested.
+
+Only the judging is proved to end and never to panic. The other proofs are about calls that return. No proof reaches what the page draws, so tests read back the cards, the threads, the vane, the letter and the replay. The style sheets' colors and the scenery have no check.
 
 ## What the brief left open
 
-- Six reasons are *motives*, three to stay and three to go, and on each side they weigh 3, 2 and 1. A motive counts only while it stands, so a doubt counts for nothing.
+- Six reasons are *motives*. For staying, her father weighs 3, Rui 2 and the boats 1. For going, the work weighs 3, the world 2 and the wage 1. A motive counts only while it stands, so a doubt counts for nothing.
 - She goes if going outweighs staying. On a tie she stays, and her letter says that it was a tie.
 - The letter leaves out her doubts too. The page lists them below it, with the defeated reasons.
 - An errand can't be skipped or taken back, though the whole week can be begun again.
