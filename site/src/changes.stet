@@ -9,9 +9,14 @@ pub data Change { key reason: Reason, now: Status }
 // is among them only if it doesn't stand.
 pub fn between(before: Mind, after: Mind) -> List<Change> {
   // All that it reports is true and is news, and no change to a reason that she held is missed.
-  claim every it in result { after.verdict.get(it.reason) == it.now and before.verdict.get(it.reason) != it.now }
+  claim every it in result {
+    after.verdict.get(it.reason) == it.now and before.verdict.get(it.reason) != it.now
+  }
+
   claim every reason, now in after.verdict {
-    if before.verdict.has(reason) and before.verdict.get(reason) != now { result.has(Change { reason, now }) }
+    if before.verdict.has(reason) and before.verdict.get(reason) != now {
+      result.has(Change { reason, now })
+    }
   }
 
   prove every reason: Reason { Reason.all.reversed().has(reason) }
