@@ -44,3 +44,12 @@ test "a loose end leads to whoever can answer it, if they're in" {
   tab.click("Ask Papa: “How are your hands, really?”")
   expect tab.texts(css("#scene")) == ["Papa"] and tab.is_visible("14 errands left")
 }
+
+test "while she's talking to someone, his face doesn't say that he's out now" {
+  tab = open_tab("/")
+  ask_about(tab, :closing)
+  expect tab.texts(css(".now")) == ["Monday morning"]
+    and tab.texts(css("#scene")) == ["Senhor Lobo"]
+  expect tab.attribute(css(".knot[data-tip^='Senhor Lobo']"), "data-tip")
+    == "Senhor Lobo would know, but not in the afternoon. At lunch, at length."
+}
