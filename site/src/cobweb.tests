@@ -1,5 +1,6 @@
 import test_tabs { css, open_tab }
 import ./playing { ask_about, open_after }
+import ./weeks { week_from }
 
 with test_tabs
 
@@ -52,4 +53,29 @@ test "while she's talking to someone, his face doesn't say that he's out now" {
     and tab.texts(css("#scene")) == ["Senhor Lobo"]
   expect tab.attribute(css(".knot[data-tip^='Senhor Lobo']"), "data-tip")
     == "Senhor Lobo would know, but not in the afternoon. At lunch, at length."
+}
+
+type EarlierErrand = Int where 0 <= it < 13
+
+test "in any conversation, each face says what she will find at that door on her next errand" (
+  picks: [u8; 14],
+  errand: EarlierErrand,
+) {
+  asked = week_from(picks).asked
+  tab = open_after(asked[..errand])
+  ask_about(tab, asked[errand])
+  hints = List.filled_by(tab.count(css(".knot")), at => {
+    tab.name_of(css(".web > :nth-child({at + 1} of .knot)"))
+  })
+
+  tab.click("Walk on")
+  hour = tab.texts(css(".now"))[0].cut(' ').1 else panic("the calendar gives a day and an hour")
+  for person in town.Person.all {
+    note = tab.texts(css("#door-{person.name}"))[0]
+    offers = hints.count(it => it.starts_with("Ask {person.title}: "))
+    expect offers == (note.cut(' ').0.to_int() else 0)
+    for hint in hints.filter(it => it.starts_with(person.title)) {
+      expect hint == "{person.title} would know, but not in the {hour}. {note}."
+    }
+  }
 }
