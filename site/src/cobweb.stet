@@ -74,10 +74,12 @@ view Card(reason: Reason, status: Status) {
 view LooseEnd(reason: Reason) {
   live person = teller(reason)
   live is_in = game.played.can_find(@person)
+
+  // This is about her next errand. It names the hour, since a conversation's clock is one behind.
   live hint = if @is_in {
     "Ask {@person.title}: “{conversation(reason).question}”"
   } else {
-    "{@person.title} would know. {@person.excuse}."
+    "{@person.title} would know, but not in the {game.played.hour().name}. {@person.excuse}."
   }
 
   <button

@@ -39,8 +39,9 @@ test "cards and threads show what stands, what has fallen and what's in doubt" {
 
 test "a loose end leads to whoever can answer it, if they're in" {
   tab = open_tab("/")
-  expect tab.attribute("Dona Irene would know. At early Mass.", "aria-disabled") == "true"
-  tab.press_in("Dona Irene would know. At early Mass.", "enter")
+  irene = "Dona Irene would know, but not in the morning. At early Mass."
+  expect tab.attribute(irene, "aria-disabled") == "true"
+  tab.press_in(irene, "enter")
   expect tab.is_visible("Whom should she visit?")
   tab.click("Ask Papa: “How are your hands, really?”")
   expect tab.texts(css("#scene")) == ["Papa"] and tab.is_visible("14 errands left")
@@ -63,6 +64,7 @@ test "in any conversation, each face says what she will find at that door on her
 ) {
   asked = week_from(picks).asked
   tab = open_after(asked[..errand])
+  tab.set_frame_rate(2)
   ask_about(tab, asked[errand])
   hints = List.filled_by(tab.count(css(".knot")), at => {
     tab.name_of(css(".web > :nth-child({at + 1} of .knot)"))
