@@ -73,3 +73,10 @@ test "pointing at a sentence lights its reason in the web" {
   tab.hover(css(".sentence", text: "My father is seventy-four, and he needs me."))
   expect tab.texts(css(".lit .label")) == ["Papa needs me here"]
 }
+
+test "the keyboard can find out which reason a sentence stands for" {
+  tab = open_after(staying)
+  tab.focus(css("#scene"))
+  tab.press("tab")
+  expect tab.texts(css(".lit .label")) == ["Papa needs me here"]
+}
