@@ -2,7 +2,7 @@ import test_tabs { css, open_tab }
 import ./argument { Status }
 import ./playing { ask_about, listed, open_after }
 import ./reasons { objections }
-import ./weeks { leaving, staying, week_from }
+import ./weeks { leaving, staying, week_from, week_of }
 
 with test_tabs
 
@@ -79,4 +79,32 @@ test "the keyboard can find out which reason a sentence stands for" {
   tab.focus(css("#scene"))
   tab.press("tab")
   expect tab.texts(css(".lit .label")) == ["Papa needs me here"]
+}
+
+type Means = mouse | keyboard | finger
+
+test "each sentence lights its own card and no other, by mouse, keyboard or finger" {
+  set_time_limit(120s)
+  (means, asked) = (Means.all[each(0..3)], each(leaving, staying))
+  tab = open_after(asked)
+  tab.set_frame_rate(2)
+  tab.focus(css("#scene"))
+  for reason in write(week_of(asked).mind()).paragraphs.flat_map(it => it.reasons) {
+    sentence = css(".sentence", text: wording.sentence(reason))
+    match means {
+      :mouse => tab.hover(sentence)
+      :keyboard => tab.press("tab")
+      :finger => tab.tap(sentence)
+    }
+
+    expect tab.texts(css(".lit .label")) == ["{reason.label}"]
+  }
+
+  match means {
+    :mouse => tab.hover(css(".signature"))
+    :keyboard => tab.press("tab")
+    :finger => tab.tap(css(".signature"))
+  }
+
+  expect tab.count(css(".lit")) == 0
 }
