@@ -14,7 +14,7 @@ pub var scene = Scene.street
 // The reason that the player is taking a closer look at.
 pub var examined: Reason? = none
 
-// The reason whose sentence in the letter is under the pointer.
+// The reason whose sentence in the letter is under the pointer, or has the focus.
 var pointed_at: Reason? = none
 
 pub live played = @saved.value

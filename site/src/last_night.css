@@ -14,6 +14,6 @@
 .letter p { margin: 0; font-style: italic; line-height: 1.32; animation: ink 0.9s backwards }
 .dateline { font-size: 0.9rem; text-align: end }
 .signature { font-size: 1.45rem; text-align: end; rotate: -3deg }
-.sentence:hover { background: #ffe9b8 }
+.sentence:is(:hover, :focus) { background: #ffe9b8 }
 
 @keyframes ink { from { opacity: 0; filter: blur(2px) } }

@@ -48,8 +48,11 @@ view Sheet(written: Letter) {
         for reason in paragraph.reasons {
           <span
             class="sentence"
+            tabindex="0"
             on.pointerenter={game.point_at(reason)}
             on.pointerleave={game.point_at(none)}
+            on.focus={game.point_at(reason)}
+            on.blur={game.point_at(none)}
           >
             {wording.sentence(reason)}
           </span>
