@@ -1,5 +1,6 @@
 import test_tabs { css, wait }
 import ./playing { ask_about, open_after }
+import ./weeks { leaving }
 
 with test_tabs
 
@@ -18,4 +19,15 @@ test "on a phone, the page fits and a new reason is shown large enough to read" 
 
   tab.click("She is staying to marry Papa: standing")
   expect tab.count(css(".why")) == 1
+}
+
+test "on a phone, the web can be zoomed to follow a replay" {
+  set_time_limit(120s)
+  tab = open_after(leaving)
+  tab.resize(390, 720)
+  tab.set_frame_rate(4)
+  tab.click("Shuffle the week")
+  tab.click("Zoom in")
+  wait(2s)
+  expect tab.bounding_box(css(".web")).width == 780.0
 }
