@@ -1,4 +1,4 @@
-import test_tabs { css, wait }
+import test_tabs { BrowserTab, css, wait }
 import ./playing { ask_about, open_after }
 import ./weeks { leaving }
 
@@ -30,4 +30,32 @@ test "on a phone, the web can be zoomed to follow a replay" {
   tab.click("Zoom in")
   wait(2s)
   expect tab.bounding_box(css(".web")).width == 780.0
+}
+
+test "only a conversation moves the player's zoom, and it shows the whole web when it ends" {
+  set_time_limit(120s)
+  tab = open_after(leaving[..13])
+  tab.resize(390, 720)
+  tab.set_frame_rate(4)
+  zoom_and_press(tab, ["Visit Mama", "Visit someone else", "How she thinks", "Close"])
+  ask_about(tab, :always_wanted)
+  tab.click("Go home and write")
+  wait(1s)
+  expect tab.bounding_box(css(".web")).width == 390.0
+  zoom_and_press(tab, [
+    "Shuffle the week", "Shuffle again", "Back to the letter", "Copy the letter",
+  ])
+}
+
+// Zooms in, and expects the web to stay just there through each of these presses.
+fn zoom_and_press(tab: BrowserTab, buttons: [Str]) {
+  tab.click("Zoom in")
+  wait(1s)
+  chosen = tab.bounding_box(css(".web"))
+  expect chosen.width == 780.0
+  for button in buttons {
+    tab.click(button)
+    wait(1s)
+    expect tab.bounding_box(css(".web")) == chosen
+  }
 }
