@@ -59,3 +59,19 @@ fn zoom_and_press(tab: BrowserTab, buttons: [Str]) {
     expect tab.bounding_box(css(".web")) == chosen
   }
 }
+
+test "the web is still there on a 1280 by 1024 screen that's magnified to 400%" {
+  set_time_limit(120s)
+  tab = open_after(leaving)
+  tab.resize(320, 256)
+  expect not tab.overflows_horizontally(css("html"))
+  expect tab.bounding_box(css(".web")).width > 200.0
+}
+
+test "in a small, square window, the key doesn't lie over a card" {
+  set_time_limit(120s)
+  tab = open_after([:closing, :in_love, :reprieve, :hands_fine, :minister_gone, :signed])
+  tab.resize(720, 700)
+  card = tab.bounding_box("It’s all signed, in my name: standing")
+  expect not (tab.is_visible(css(".legend")) and tab.bounding_box(css(".legend")).overlaps(card))
+}
