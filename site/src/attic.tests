@@ -1,4 +1,4 @@
-import test_tabs { BrowserTab, css, wait }
+import test_tabs { BoundingBox, BrowserTab, css, wait }
 import ./playing { ask_about, open_after }
 import ./weeks { leaving }
 
@@ -74,4 +74,37 @@ test "in a small, square window, the key doesn't lie over a card" {
   tab.resize(720, 700)
   card = tab.bounding_box("It’s all signed, in my name: standing")
   expect not (tab.is_visible(css(".legend")) and tab.bounding_box(css(".legend")).overlaps(card))
+}
+
+test "in a window of any shape, the web and the vane have room and nothing covers a card" {
+  set_time_limit(120s)
+  tab = open_after(leaving[..6])
+  tab.set_frame_rate(2)
+  height = each(256, 400, 500, 700, 900)
+  for width in [320, 420, 540, 568, 640, 720, 800, 880, 1024, 1440] {
+    tab.resize(width, height)
+    expect not tab.overflows_horizontally(css("html, .journal"))
+    web = tab.bounding_box(css(".web"))
+    expect web.width > 200.0 and tab.bounding_box(css(".sky")).height > 70.0
+
+    var overlays = tab.bounding_boxes(css(".attic button:not(.plain)"))
+    if tab.is_visible(css(".legend")) {
+      key = tab.bounding_box(css(".legend"))
+      expect not overlays.any(it => it.overlaps(key))
+      overlays.push(key)
+    }
+
+    expect Reason.all.filter(reason => overlays.any(it => it.overlaps(place_in(web, reason)))) == []
+  }
+}
+
+// Where a reason's card is, or would be once she had heard it.
+fn place_in(web: BoundingBox, reason: Reason) -> BoundingBox {
+  (middle, scale) = (layout.place(reason), web.width / layout.width)
+  BoundingBox {
+    x: web.x + scale * (middle.x - layout.card_width / 2.0),
+    y: web.y + scale * (middle.y - layout.card_height / 2.0),
+    width: scale * layout.card_width,
+    height: scale * layout.card_height,
+  }
 }
