@@ -52,7 +52,7 @@ body { background: var(--night) }
 .attic button:not(.plain) { border-color: #4b5573; background: #232b47; color: var(--silk) }
 
 /* The web is twice as wide as it's high, so this keeps it to two thirds of the window's height. */
-.hanging { width: 100cqw; padding: 0 max(0px, 50cqw - 64dvh) 1.2rem }
+.hanging { width: 100cqw; padding: 0 max(0px, 50cqw - 64dvh) 1.6rem }
 .attic footer { position: absolute; bottom: 0.6rem; left: 1rem; pointer-events: none }
 .attic .zoomable-frame { border: 0; border-radius: 0; background: none }
 
@@ -98,9 +98,29 @@ body { background: var(--night) }
   .journal h1 { font-size: 1.35rem }
 }
 
+/* A magnified page has no room for the web beside the story or above it, so the web follows it. */
+@media (max-width: 35rem) and (orientation: landscape) {
+  .game { grid-template-columns: minmax(0, 1fr); height: auto }
+  .stage { grid-template-rows: 35dvh auto }
+  .journal { padding-inline: 1.1rem }
+}
+
+/* A small web has no room for its key, and the zoom buttons go in its emptiest corner. */
 @media (max-width: 700px), (max-height: 480px) {
+  .hanging { padding-bottom: 1.2rem }
   .attic footer { display: none }
   .attic :has(> button:not(.plain)) { inset: auto auto 0.3rem 0.3rem }
+}
+
+/* Beside the story, the web can be that small in a larger window. */
+@container (max-width: 35rem) {
+  .attic footer { display: none }
+  .attic :has(> button:not(.plain)) { inset: auto auto 0.3rem 0.3rem }
+}
+
+/* The smallest web has no empty corner, so the buttons go below it. */
+@container (max-width: 18rem) {
+  .hanging { padding-bottom: 2.6rem }
 }
 
 @media (prefers-reduced-motion: reduce) {
