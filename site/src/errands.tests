@@ -73,6 +73,15 @@ test "a damaged save gives a new week" {
   expect tab.is_visible("14 errands left")
 }
 
+const apology = "The saved week couldn’t be read, so this is a new one."
+
+test "a player whose save was cut short is told that the week is lost" {
+  tab = open_tab("/")
+  tab.store(:local, "week", `{"asked":["hands_fine","tremor","clos`)
+  tab.reload()
+  expect tab.is_visible(apology)
+}
+
 test "the week goes on when nothing can be saved" {
   tab = open_tab("/")
   tab.set_storage_full(true)
