@@ -82,6 +82,28 @@ test "a player whose save was cut short is told that the week is lost" {
   expect tab.is_visible(apology)
 }
 
+test "whatever is saved, the player gets that week or else is told, until the next one is saved" {
+  whole = json.encode(week_of([:hands_fine, :tremor]))
+  (text, left, is_lost) = each<(Text?, Int, Bool)>(
+    (none, 14, false),
+    (json.encode(week_of([])), 14, false),
+    (whole, 12, false),
+    (whole.replace("]}", ""), 14, true),
+    (whole.replace("tremor", "hands_fine"), 14, true),
+    (whole.replace("tremor", "atlas"), 14, true),
+    (whole.replace("tremor", "from_a_later_version"), 14, true),
+    (whole.replace("asked", "heard"), 14, true),
+  )
+  tab = open_tab("/")
+  tab.store(:local, "week", text)
+  tab.reload()
+  expect tab.is_visible("{left} errands left") and tab.is_visible(apology) == is_lost
+  ask_about(tab, :see_the_world)
+  tab.click("Back to Monday")
+  tab.click("Begin again")
+  expect not tab.is_visible(apology)
+}
+
 test "the week goes on when nothing can be saved" {
   tab = open_tab("/")
   tab.set_storage_full(true)
