@@ -11,6 +11,9 @@ import ./week
 pub view Street() {
   <section class="scene">
     if game.played.asked.is_empty() {
+      if game.is_save_unreadable {
+        <p role="alert"><b>"The saved week couldn’t be read, so this is a new one."</b></p>
+      }
       <p class="premise">
         "Marta mends barometers in Porto Manso. An observatory on the far side of the world has "
         "offered her a job, and wants an answer by Friday night. "

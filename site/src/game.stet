@@ -18,6 +18,7 @@ pub var examined: Reason? = none
 var pointed_at: Reason? = none
 
 pub live played = @saved.value
+pub live is_save_unreadable = @saved.is_unreadable
 
 // During a replay, the web and the vane show only what has been heard again so far.
 live heard: List<Reason> = if @scene is :replay(so_far) { so_far } else { @played.asked }
