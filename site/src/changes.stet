@@ -19,6 +19,11 @@ pub fn between(before: Mind, after: Mind) -> List<Change> {
     }
   }
 
+  // Nor is a new reason left to look as if it stood.
+  claim every reason, now in after.verdict {
+    if not before.verdict.has(reason) and now != :standing { result.has(Change { reason, now }) }
+  }
+
   prove every reason: Reason { Reason.all.reversed().has(reason) }
   Reason.all.reversed().filter_map(reason => {
     (was, now) = (before.status(reason) else :standing, try after.status(reason))

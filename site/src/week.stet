@@ -23,7 +23,11 @@ pub type Week { pub readonly asked: List<Reason> }
 
 pub Week is Json
 
-pub fn Week.new() -> Week { Week { asked: [] } }
+pub fn Week.new() -> Week {
+  claim result.asked.is_empty()
+
+  Week { asked: [] }
+}
 
 // She begins with two reasons, and forgets none that she hears.
 spec fn is_held(reason: Reason, asked: [Reason]) -> Bool {
@@ -80,11 +84,16 @@ pub fn Week.can_find(self, person: Person) -> Bool {
 }
 
 pub fn Week.questions_for(self, person: Person) -> List<Reason> {
+  // The doors are made from this, so a question that it left out could never be asked.
+  claim every it: Reason { result.has(it) == (teller(it) == person and @can_ask(it)) }
+
   Reason.all.filter(it => teller(it) == person and @can_ask(it))
 }
 
 // The questions that have occurred to her, whether or not anyone is in to answer them.
 pub fn Week.loose_ends(self) -> List<Reason> {
+  claim every it: Reason { result.has(it) == (@asked.size < 14 and is_open(it, @asked)) }
+
   Reason.all.filter(it => not @is_over() and is_open(it, @asked))
 }
 
