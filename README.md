@@ -2,7 +2,7 @@
 
 Marta has a job offer overseas and five days to answer. You choose her fourteen errands: pick someone who's in, and one question to ask them. Each answer hangs a reason in the web under her weathervane, where it may defeat or rescue others. There are 32 questions, so no week has time for them all.
 
-Click a card to see why it stands or doesn't, or a face in the web to go to that person. On Friday night she writes her letter, and you can then watch the same week again in a shuffled order. The week is saved in the browser.
+Click a card to see why it stands or doesn't, or a face in the web to go to that person. On Friday night she writes her letter. Point at a sentence, tap it or reach it with Tab to light its card. You can then watch the same week again in a shuffled order. The week is saved in the browser.
 
 It's written in Stet, whose pages are experimental. This one has been tried only in Chromium.
 
@@ -11,9 +11,18 @@ It's written in Stet, whose pages are experimental. This one has been tried only
     stet prove          # proves its claims
     stet release        # writes the site to site/dist
 
+## Open questions for the owner
+
+The brief settles none of these, so each is as it was built.
+
+1. **Should she accept a post that she believes is closing?** “The observatory is closing” objects only to the work, so the wage and the world can still send her. Her letter then accepts, cites the wage, and says that the observatory is to close. In 5,000 random weeks, 759 of her 1,715 acceptances did so. The closing could object to the wage as well, or rule out going.
+2. **Should a letter that declines count on the tablets?** The wage defeats “We could never afford them” even if she turns the wage down, and she then writes that the tablets can keep her father steady. That was 76 of the 5,000 weeks. The sentence could say that they depend on the wage.
+3. **Should Tab move a zoomed web?** It can reach a card that's out of the frame, and the player has to pan or zoom out to see it. The web could follow the focus.
+4. **Should the letter be printable?** The page has no print styles, so paper gets only the part of the letter that's scrolled into view. It can be copied whole.
+
 ## The rules
 
-**A reason stands only when every objection to it has been defeated.** It's proved, for any web, that a reason stands exactly when all the objections that she has heard to it are defeated, and is defeated exactly when one of them stands. Working that out is proved to end.
+**A reason stands only when every objection to it has been defeated.** It's proved, for any web of her 34 reasons, that a reason stands exactly when all the objections that she has heard to it are defeated, and is defeated exactly when one of them stands. Working that out is proved to end.
 
 **Unresolved circles remain doubts.** It's proved that if each reason in a group is objected to from within it, and nothing that stands objects from outside, then all of them are in doubt.
 
@@ -25,13 +34,13 @@ Both proofs take the web as given. That the story's web has each of its 35 objec
 
 **Her letter never relies on a defeated reason.** It's proved that its paragraphs cite all the reasons that stand and no others, that none of them objects to another, and that it carries her decision and whether that was a tie. It's also proved that they begin with the standing motives that she follows, as her causes, and end with those that she doesn't, as the cost. Turning all that into words is only tested: a letter of each kind is read back in full, and each sentence has to have its own reason's telltale words. No check can say that a sentence means what its reason does.
 
-**A week is fourteen conversations.** It's proved that a week has no more than that, and that until then there's always a question that she can ask. Each brings a reason that's new to her, which is a motive or else answers one that she holds. She can ask any such question of someone who's in, and of someone who's out only if nobody who's in has one. What's judged is just her first two reasons and those that she has heard. The hours, who's out in each, and who tells what are only tested.
+**A week is fourteen conversations.** It's proved that a week has no more than that, and that until then there's always a question that she can ask. Each brings a reason that's new to her, which is a motive or else answers one that she holds. She can ask any such question of someone who's in, and of someone who's out only if nobody who's in has one. The list for each door has just the questions that she can ask there. What's judged is just her first two reasons and those that she has heard. The hours, who's out in each, who tells what, and that each reason has its own conversation and card are only tested.
 
 **An errand isn't taken back by accident.** It's proved that the page begins again only after the player says yes, and the compiler checks that only that and asking a question write the save. Both rest on Stet's experimental model of a page. What those two write is only tested, as are reloading, a second tab and a damaged save.
 
-**The page explains itself truly.** It's proved that a card's two lists have just the reasons that she holds against it, and those that it objects to. It's proved that a list of changes has every reason whose status changed, and gives no wrong status. The wording, and that a conversation compares the right two minds, are only tested.
+**The page explains itself truly.** It's proved that a card's two lists have just the reasons that she holds against it, and those that it objects to. It's proved that a list of changes has every reason whose status changed, has a new one that doesn't stand, and gives no wrong status. The wording, and that a conversation compares the right two minds, are only tested.
 
-Only the judging is proved to end and never to panic. The other proofs are about calls that return. No proof reaches what the page draws, so tests read back the cards, the threads, the vane, the letter and the replay. The style sheets' colors and the scenery have no check.
+Only the judging is proved to end and never to panic. The other proofs are about calls that return. No proof reaches what the page draws, so tests read back the cards, the threads, the vane, the letter and the replay. Another tries fifty shapes of window, and checks that nothing covers a card. The style sheets' colors and the scenery have no check.
 
 ## What the brief left open
 
@@ -41,7 +50,9 @@ Only the judging is proved to end and never to panic. The other proofs are about
 - An errand can't be skipped or taken back, though the whole week can be begun again.
 - Most people are out at one hour of the day. If nobody who's in has anything to tell her, she can go and find the others.
 - The order of her errands affects which questions she gets to ask, but never what she makes of the answers.
-- A save that can't be read gives a new week.
+- A face in the web is about her next errand, even while she's still in a conversation.
+- On a phone, a conversation zooms the web to its reason, and out again when it ends. Nothing else moves the player's zoom.
+- A save that can't be read gives a new week, and the page says so.
 
 ## The code
 
