@@ -1,8 +1,8 @@
 import test_tabs { css, open_tab }
 import ./argument { Status }
-import ./playing { ask_about, listed, open_after }
+import ./playing { ask_about, listed, open_after, signs }
 import ./reasons { objections }
-import ./weeks { leaving, staying, week_from, week_of }
+import ./weeks { leaving, staying, wage_lost, week_from, week_of }
 
 with test_tabs
 
@@ -46,7 +46,7 @@ test "on the last night, the web, the vane and the letter all show the same mind
   }
 
   (stay, go) = (mind.pull(:stay), mind.pull(:go))
-  expect tab.texts(css(".sign")).map(it => it.lower_ascii()) == ["stay {stay}", "go {go}"]
+  expect signs(tab) == ["stay {stay}", "go {go}"]
   expect tab.is_visible(if go > stay { "Marta is leaving town" } else { "Marta is staying" })
   expect tab.has_text(css(".letter"), "I accept") == (go > stay)
   expect tab.has_text(css(".letter"), "out to sea") == (go > stay)
@@ -58,6 +58,18 @@ test "on the last night, the web, the vane and the letter all show the same mind
   expect listed(tab, "Left out of the letter").size == 16 - standing.size
   tab.click("Copy the letter")
   expect tab.copied() == tab.texts(css(".letter p")).join("\n\n")
+}
+
+test "a saved week that would send her for the wage keeps her home, since the post is closing" {
+  tab = open_after(wage_lost)
+  expect tab.is_visible("Marta is staying") and signs(tab) == ["stay 3", "go 2"]
+  for card in [
+    "I could send money home: defeated", "We could never afford them: standing",
+    "New tablets could steady it: defeated", "The tremor will get worse: standing",
+    "The boats rely on my repairs: standing", "I want to see the world: standing",
+  ] {
+    expect tab.is_visible(card)
+  }
 }
 
 test "the letter that's copied is the one that shows" {

@@ -20,6 +20,9 @@ pub fn ask_about(tab: BrowserTab, reason: Reason) {
   tab.click(conversation(reason).question)
 }
 
+// What the vane's two signs say, such as "stay 3" and "go 0".
+pub fn signs(tab: BrowserTab) -> List<Text> { tab.texts(css(".sign")).map(it => it.lower_ascii()) }
+
 // The rows of the list that has this label. They're in lower case, since stamps are in capitals.
 pub fn listed(tab: BrowserTab, label: Str) -> List<Text> {
   tab.texts(css("ul[aria-label='{label}'] li")).map(it => it.lower_ascii())

@@ -1,5 +1,5 @@
 import test_tabs { BrowserTab, css, open_tab, wait }
-import ./playing { ask_about, open_after }
+import ./playing { ask_about, open_after, signs }
 
 with test_tabs
 
@@ -11,7 +11,7 @@ fn tip(tab: BrowserTab) -> F64 {
 
 test "the vane swings to the sea when the neighbor can help, and back when she's moving" {
   tab = open_after([:not_good_enough])
-  expect tab.texts(css(".sign")).map(it => it.lower_ascii()) == ["stay 3", "go 0"]
+  expect signs(tab) == ["stay 3", "go 0"]
   expect tip(tab) == -102.2
 
   ask_about(tab, :irene_helps)
@@ -20,7 +20,7 @@ test "the vane swings to the sea when the neighbor can help, and back when she's
   tab.click("Walk on")
   ask_about(tab, :see_the_world)
   wait(5s)
-  expect tab.texts(css(".sign")).map(it => it.lower_ascii()) == ["stay 0", "go 2"]
+  expect signs(tab) == ["stay 0", "go 2"]
   expect tip(tab) == 90.4
   tab.click("Walk on")
   ask_about(tab, :irene_moving)

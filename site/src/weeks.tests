@@ -31,3 +31,9 @@ pub const staying: List<Reason> = [
   :closing, :irene_helps, :irene_moving, :hands_fine, :tremor, :in_love, :good_wage, :high_rent,
   :boats_need_me, :papa_covers, :not_good_enough, :see_the_world, :barograph, :running_away,
 ]
+
+// This ends 3 to 2 for staying, because the closing takes the wage, and the tablets with it.
+pub const wage_lost: List<Reason> = [
+  :hands_fine, :good_wage, :in_love, :closing, :tremor, :reprieve, :minister_gone, :boats_need_me,
+  :papa_covers, :see_the_world, :tablets, :irene_helps, :tablets_dear, :not_good_enough,
+]
