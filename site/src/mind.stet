@@ -5,6 +5,10 @@ import ./reasons { Reason, Side, Topic, objections }
 
 pub type Mind { pub readonly verdict: Verdict<Reason> }
   claim is_fair(@verdict, objections)
+  // She counts on neither the wage nor the work while she thinks that the observatory may close.
+  claim if @verdict.get(:good_wage) == :standing or @verdict.get(:real_work) == :standing {
+    not @verdict.has(:closing) or @verdict.get(:closing) == :defeated
+  }
 
 pub fn Mind.new(held: [Reason]) -> Mind {
   claim is_verdict_on(held, result.verdict)
