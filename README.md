@@ -15,10 +15,9 @@ It's written in Stet, whose pages are experimental. This one has been tried only
 
 The brief settles none of these, so each is as it was built.
 
-1. **Should she accept a post that she believes is closing?** “The observatory is closing” objects only to the work, so the wage and the world can still send her. Her letter then accepts, cites the wage, and says that the observatory is to close. In 5,000 random weeks, 759 of her 1,715 acceptances did so. The closing could object to the wage as well, or rule out going.
-2. **Should a letter that declines count on the tablets?** The wage defeats “We could never afford them” even if she turns the wage down, and she then writes that the tablets can keep her father steady. That was 76 of the 5,000 weeks. The sentence could say that they depend on the wage.
-3. **Should Tab move a zoomed web?** It can reach a card that's out of the frame, and the player has to pan or zoom out to see it. The web could follow the focus.
-4. **Should the letter be printable?** The page has no print styles, so paper gets only the part of the letter that's scrolled into view. It can be copied whole.
+1. **Should a letter that declines count on the tablets?** The wage defeats “We could never afford them” even if she turns the wage down, and she then writes that the tablets can keep her father steady. That was 76 of the 5,000 weeks. The sentence could say that they depend on the wage.
+2. **Should Tab move a zoomed web?** It can reach a card that's out of the frame, and the player has to pan or zoom out to see it. The web could follow the focus.
+3. **Should the letter be printable?** The page has no print styles, so paper gets only the part of the letter that's scrolled into view. It can be copied whole.
 
 ## The rules
 
@@ -26,7 +25,9 @@ The brief settles none of these, so each is as it was built.
 
 **Unresolved circles remain doubts.** It's proved that if each reason in a group is objected to from within it, and nothing that stands objects from outside, then all of them are in doubt.
 
-Both proofs take the web as given. That the story's web has each of its 35 objections, and no other, is tested against a second list in reasons.tests, so a change to the story has to be made in both.
+Both proofs take the web as given. That the story's web has each of its 36 objections, and no other, is tested against a second list in reasons.tests, so a change to the story has to be made in both.
+
+**The wage stands only if the closing is unheard or defeated.** That's proved, and so is the same of the work. The closing objects to those two motives, and not to seeing the world, so she can still go.
 
 **She goes only if going outweighs staying.** It's proved that each side's pull is the sum of its standing motives, by the weights below, and that she goes exactly when going weighs more. So she never leaves without a standing motive to go, and never gives one up when no motive to stay stands.
 
@@ -52,6 +53,7 @@ Only the judging is proved to end and never to panic. The other proofs are about
 - The order of her errands affects which questions she gets to ask, but never what she makes of the answers.
 - A face in the web is about her next errand, even while she's still in a conversation.
 - On a phone, a conversation zooms the web to its reason, and out again when it ends. Nothing else moves the player's zoom.
+- A save has only the questions that she asked, so an older one is judged by today's web.
 - A save that can't be read gives a new week, and the page says so.
 
 ## The code

@@ -15,10 +15,10 @@ test "she begins with two motives and no objections" {
 test "cards and threads show what stands, what has fallen and what's in doubt" {
   tab = open_after([:closing, :irene_helps, :irene_moving, :reprieve])
   ask_about(tab, :good_wage)
-  expect tab.texts(css(".standing > .label"))
-    == ["Papa needs me here", "Irene is moving inland", "I could send money home"]
+  expect tab.texts(css(".standing > .label")) == ["Papa needs me here", "Irene is moving inland"]
   expect tab.texts(css(".defeated > .label")) == ["Irene can look in on him"]
   expect tab.texts(css(".in_doubt > .label")) == [
+    "I could send money home",
     "This could be my life’s work",
     "The observatory is closing",
     "The minister will keep it open",
@@ -32,8 +32,11 @@ test "cards and threads show what stands, what has fallen and what's in doubt" {
     == layout.thread(:irene_moving, :irene_helps).arrowhead()
   expect tab.attribute(css(".objection.defeated path"), "d")
     == layout.thread(:irene_helps, :papa_needs_me).path()
-  expect tab.count(css(".objection.in_doubt")) == 3
-  expect tab.attribute(css(".tether.in_doubt"), "d") == layout.tether(:real_work).path()
+  expect tab.count(css(".objection.in_doubt")) == 4
+  for motive in [Reason.good_wage, :real_work] {
+    expect tab.count(css(".tether.in_doubt[d='{layout.tether(motive).path()}']")) == 1
+  }
+
   expect tab.attribute(css(".tether.stay"), "d") == layout.tether(:papa_needs_me).path()
 }
 

@@ -48,6 +48,7 @@ test "a conversation that closes a circle says what it has put in doubt" {
     "in doubt the minister will keep it open",
     "in doubt the observatory is closing",
     "in doubt this could be my life’s work",
+    "in doubt i could send money home",
   ]
   expect tab.is_visible("On the roof, the swallow holds its course.")
 }
@@ -120,7 +121,7 @@ test "the focus follows the scene" {
 }
 
 test "a reason that's defeated as soon as she hears it says so" {
-  tab = open_after([:hands_fine, :tremor, :in_love, :tablets, :good_wage, :closing])
+  tab = open_after([:hands_fine, :tremor, :in_love, :tablets, :good_wage, :see_the_world])
   ask_about(tab, :tablets_dear)
   expect tab.texts(css(".outcome li")).map(it => it.lower_ascii())
     == ["new we could never afford them", "defeated we could never afford them"]

@@ -15,15 +15,15 @@ test "a whole week, played by hand, ends in a letter made of what stands" {
   }
 
   standing: List<Reason> = [
-    :see_the_world, :always_wanted, :good_wage, :cottage, :irene_helps, :courting, :in_love,
-    :nobody_else,
+    :see_the_world, :always_wanted, :irene_helps, :courting, :engaged, :cottage, :boats_need_me,
   ]
   expect tab.is_visible("Marta is leaving town") and tab.count(css(".knot")) == 0
   expect tab.texts(css(".sentence")) == standing.map(it => "{wording.sentence(it)}")
   expect listed(tab, "Left out of the letter") == [
-    "defeated they say rui is engaged",
+    "defeated i may be in love with rui",
     "defeated papa needs me here",
     "defeated irene is moving inland",
+    "in doubt i could send money home",
     "defeated rent would eat the wage",
     "in doubt this could be my life’s work",
     "in doubt the observatory is closing",

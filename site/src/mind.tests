@@ -37,6 +37,12 @@ test "the paper and the minister leave the job in doubt, until she has it in wri
   expect Mind(rumors + [:minister_gone, :signed]).stands(:real_work)
 }
 
+test "the closing takes the wage and the work, but she may still go to see the world" {
+  mind = Mind([:real_work, :good_wage, :see_the_world, :closing])
+  expect mind.status(:good_wage) == :defeated and mind.status(:real_work) == :defeated
+  expect (mind.pull(:go), mind.decision()) == (2, :go)
+}
+
 test "whose dream it was stays in doubt, and the world with it, until she finds the atlas" {
   longing: List<Reason> = [:see_the_world, :running_away, :always_wanted, :mamas_dream]
   expect longing.all(it => Mind(longing).status(it) == :in_doubt)

@@ -62,6 +62,7 @@ const crossings: List<Objection<Reason>> = [
   Objection { from: :always_wanted, to: :mamas_dream },
   Objection { from: :tremor, to: :papa_covers },
   Objection { from: :good_wage, to: :tablets_dear },
+  Objection { from: :closing, to: :good_wage },
   Objection { from: :signed, to: :closing },
   Objection { from: :signed, to: :married_men },
 ]

@@ -29,7 +29,7 @@ table told_against(reason: Reason) -> List<Reason> {
   :tablets_dear    => [:good_wage]
   :boats_need_me   => [:papa_covers]
   :papa_covers     => [:tremor]
-  :good_wage       => [:high_rent]
+  :good_wage       => [:high_rent, :closing]
   :high_rent       => [:cottage]
   :cottage         => [:married_men]
   :married_men     => [:signed]

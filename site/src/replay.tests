@@ -11,14 +11,14 @@ test "a shuffled week takes another course, and ends in the same web" {
   tab.click("Shuffle the week")
   expect tab.count(css(".reason")) == 2
 
-  // Her leans were 0, -3, 0, -3, 0, -2, -2, -1, 1, -1, 1, 0, 1, -1 and 1.
-  lived = "0,0 24,42 48,0 72,42 96,0 120,28 144,28 168,14 192,-14 216,14 240,-14 264,0 288,-14 312,14 336,-14"
+  // Her leans were 0, -3, 0, -3, 0, -2, -2, -2, 0, -1, 1, 1, 1, -1 and 1.
+  lived = "0,0 24,42 48,0 72,42 96,0 120,28 144,28 168,28 192,0 216,14 240,-14 264,-14 288,-14 312,14 336,-14"
   expect tab.attribute(css("polyline.lived"), "points") == lived
 
   wait(11s)
   shuffled = tab.attribute(css("polyline.shuffled"), "points") else ""
   expect shuffled != lived and shuffled.ends_with(" 336,-14")
-  expect tab.texts(css(".progress")) == ["Stay 2, go 3. She would go, just the same."]
+  expect tab.texts(css(".progress")) == ["Stay 1, go 2. She would go, just the same."]
   expect tab.texts(css(".reason.standing")) == standing
   expect tab.texts(css(".reason.in_doubt")) == in_doubt
 }

@@ -46,8 +46,8 @@ test "a doubt makes the vane tremble, but it stays nearest to its own mark" {
     tips.push(tip(tab))
   }
 
-  // Her lean is -2, whose mark is at -50°, and these are the tips at -55° and -45°.
-  expect tips.all(it => -96.7 < it < -83.4) and tips.any(it => it != tips[0])
+  // Her lean is -3, whose mark is at -60°, and these are the tips at -65° and -55°.
+  expect tips.all(it => -106.9 < it < -96.7) and tips.any(it => it != tips[0])
 }
 
 test "the sky keeps its hour until she leaves the conversation" {
@@ -66,14 +66,14 @@ test "the sign for going is on the right, where the arrow points when she leans 
 }
 
 test "with reduced motion the swallow goes straight to its mark, and a doubt doesn't shake it" {
-  tab = open_after([:closing, :good_wage, :reprieve])
+  tab = open_after([:closing, :see_the_world, :reprieve])
   tab.set_reduced_motion(true)
   ask_about(tab, :hands_fine)
-  expect tip(tab) == 75.8
+  expect tip(tab) == 90.4
   wait(300ms)
-  expect tip(tab) == 75.8
+  expect tip(tab) == 90.4
   expect tab.attribute(css(".swallow polygon:first-child"), "points")
-    == swallow.facets(40.0)[0].outline
+    == swallow.facets(50.0)[0].outline
 }
 
 test "the vane still settles when frames are far apart" {

@@ -20,10 +20,10 @@ pub fn week_from(picks: [u8; 14]) -> Week {
   played
 }
 
-// This ends 3 to 2 for going. Her father is provided for, she loves Rui, and the job is in doubt.
+// This ends 2 to 1 for going. Her father is provided for, and the work and the wage are in doubt.
 pub const leaving: List<Reason> = [
   :closing, :irene_helps, :irene_moving, :courting, :in_love, :reprieve, :good_wage, :engaged,
-  :nobody_else, :see_the_world, :high_rent, :cottage, :running_away, :always_wanted,
+  :boats_need_me, :see_the_world, :high_rent, :cottage, :running_away, :always_wanted,
 ]
 
 // This ends 6 to 0 for staying.
