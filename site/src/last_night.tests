@@ -1,8 +1,11 @@
-import test_tabs { css, open_tab }
+import test_tabs { BrowserTab, css, open_tab }
 import ./argument { Status }
 import ./playing { ask_about, listed, open_after, signs }
 import ./reasons { objections }
-import ./weeks { leaving, staying, wage_lost, week_from, week_of }
+import ./weeks {
+  going_anyway, leaving, price_unheard, staying, wage_forgone, wage_lost, wage_taken, week_from,
+  week_of,
+}
 
 with test_tabs
 
@@ -70,6 +73,67 @@ test "a saved week that would send her for the wage keeps her home, since the po
   ] {
     expect tab.is_visible(card)
   }
+}
+
+test "when she accepts, she knows that she's coming in spite of the closing and of her misgivings" {
+  tab = open_after(going_anyway)
+  expect signs(tab) == ["stay 1", "go 2"] and not tab.has_text(css(".letter"), "wage")
+  expect_sentence(
+    tab,
+    :closing,
+    "The newspaper says that your observatory is to close, so I am coming for as long as it lasts.",
+  )
+  expect_sentence(
+    tab,
+    :not_good_enough,
+    "I have no diploma, and I do not believe I am equal to the post, but I mean to try.",
+  )
+  expect_sentence(tab, :tablets, "There are new tablets that can keep him steady for years.")
+}
+
+test "when she declines, she knows that the wage would have paid for the tablets" {
+  tab = open_after(wage_forgone)
+  expect signs(tab) == ["stay 3", "go 3"]
+  expect_sentence(
+    tab,
+    :tablets,
+    "There are new tablets that could keep him steady for years, and your wage would have paid for them.",
+  )
+}
+
+test "when she takes the wage, she can count on the tablets" {
+  tab = open_after(wage_taken)
+  expect signs(tab) == ["stay 0", "go 3"]
+  expect_sentence(tab, :tablets, "There are new tablets that can keep him steady for years.")
+  expect_sentence(
+    tab,
+    :not_good_enough,
+    "I have no diploma, and I do not believe I am equal to the post, but I mean to try.",
+  )
+}
+
+test "when she declines, she doesn't speak of coming, or of a price that she never heard" {
+  asked = each(wage_lost, price_unheard)
+  tab = open_after(asked)
+  expect_sentence(tab, :closing, "The newspaper says that your observatory is to close.")
+  expect_sentence(
+    tab,
+    :not_good_enough,
+    "I have no diploma, and I do not believe I am equal to the post.",
+  )
+  if asked == price_unheard {
+    expect signs(tab) == ["stay 2", "go 2"]
+    expect_sentence(tab, :tablets, "There are new tablets that can keep him steady for years.")
+  }
+}
+
+// These words are one whole sentence of the letter, light this reason's card, and get copied.
+fn expect_sentence(tab: BrowserTab, reason: Reason, words: Str) {
+  expect tab.texts(css(".sentence")).has(words)
+  tab.hover(css(".sentence", text: words))
+  expect tab.texts(css(".lit .label")) == ["{reason.label}"]
+  tab.click("Copy the letter")
+  expect tab.copied() == tab.texts(css(".letter p")).join("\n\n")
 }
 
 test "the letter that's copied is the one that shows" {

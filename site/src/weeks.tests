@@ -37,3 +37,27 @@ pub const wage_lost: List<Reason> = [
   :hands_fine, :good_wage, :in_love, :closing, :tremor, :reprieve, :minister_gone, :boats_need_me,
   :papa_covers, :see_the_world, :tablets, :irene_helps, :tablets_dear, :not_good_enough,
 ]
+
+// This ends 2 to 1 for going, though the observatory is closing and she feels unequal to the post.
+pub const going_anyway: List<Reason> = [
+  :hands_fine, :boats_need_me, :in_love, :tremor, :not_good_enough, :closing, :tablets, :engaged,
+  :reprieve, :minister_gone, :good_wage, :bia_wrong, :see_the_world, :lobo_jilted,
+]
+
+// This is a tie at 3, so she turns down the wage that would pay for the tablets.
+pub const wage_forgone: List<Reason> = [
+  :not_good_enough, :boats_need_me, :hands_fine, :good_wage, :tremor, :irene_helps, :barograph,
+  :tablets, :in_love, :engaged, :tablets_dear, :see_the_world, :bia_wrong, :papa_helped,
+]
+
+// This ends 3 to 0 for going, and the wage will pay for the tablets.
+pub const wage_taken: List<Reason> = [
+  :hands_fine, :tremor, :boats_need_me, :see_the_world, :good_wage, :papa_covers, :not_good_enough,
+  :irene_helps, :high_rent, :tablets, :tablets_dear, :cottage, :barograph, :papa_helped,
+]
+
+// This is a tie at 2, and she never hears what the tablets cost.
+pub const price_unheard: List<Reason> = [
+  :not_good_enough, :in_love, :boats_need_me, :see_the_world, :engaged, :hands_fine, :tremor,
+  :nobody_else, :papa_covers, :closing, :running_away, :bia_wrong, :tablets, :always_wanted,
+]
