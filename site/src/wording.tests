@@ -57,3 +57,48 @@ test "a sentence that refers back comes right after the one that it means, whate
       == text.contains("{sentence(meant)} {sentence(referring)}")
   }
 }
+
+// Between them, these make each of three sentences stand, fall, be in doubt or go unheard, under
+// either answer or a tie, with the price of the tablets heard or not.
+const bearing_on_wording: List<Reason> = [
+  :closing, :not_good_enough, :tablets, :tablets_dear, :good_wage, :high_rent, :reprieve,
+  :barograph, :see_the_world, :in_love, :real_work,
+]
+
+test "whatever she has heard, each sentence fits her answer" {
+  var choices: List<List<Reason>> = [[]]
+  for reason in bearing_on_wording { choices += choices.map(it => it + [reason]) }
+
+  for held in choices {
+    mind = Mind(held)
+    text = plain_text(write(mind))
+    accepts = text.contains("I accept the post.")
+    expect_ending(
+      text,
+      mind.stands(:closing),
+      accepts,
+      "is to close.",
+      "is to close, so I am coming for as long as it lasts.",
+    )
+    expect_ending(
+      text,
+      mind.stands(:not_good_enough),
+      accepts,
+      "equal to the post.",
+      "equal to the post, but I mean to try.",
+    )
+    expect_ending(
+      text,
+      mind.stands(:tablets),
+      not accepts and held.has(:tablets_dear),
+      "that can keep him steady for years.",
+      "that could keep him steady for years, and your wage would have paid for them.",
+    )
+  }
+}
+
+// A sentence that's due has just one of its two endings, and one that isn't has neither.
+fn expect_ending(text: Str, is_due: Bool, is_reworded: Bool, usual: Str, reworded: Str) {
+  expect text.contains(reworded) == (is_due and is_reworded)
+  expect text.contains(usual) == (is_due and not is_reworded)
+}
