@@ -15,9 +15,8 @@ It's written in Stet, whose pages are experimental. This one has been tried only
 
 The brief settles none of these, so each is as it was built.
 
-1. **Should a letter that declines count on the tablets?** The wage defeats “We could never afford them” even if she turns the wage down, and she then writes that the tablets can keep her father steady. That was 76 of the 5,000 weeks. The sentence could say that they depend on the wage.
-2. **Should Tab move a zoomed web?** It can reach a card that's out of the frame, and the player has to pan or zoom out to see it. The web could follow the focus.
-3. **Should the letter be printable?** The page has no print styles, so paper gets only the part of the letter that's scrolled into view. It can be copied whole.
+1. **Should Tab move a zoomed web?** It can reach a card that's out of the frame, and the player has to pan or zoom out to see it. The web could follow the focus.
+2. **Should the letter be printable?** The page has no print styles, so paper gets only the part of the letter that's scrolled into view. It can be copied whole.
 
 ## The rules
 
@@ -34,6 +33,8 @@ Both proofs take the web as given. That the story's web has each of its 36 objec
 **The same reasons give the same decision in any order.** That's proved for the decision, for how far she leans, for each reason's status, and for the letter's text, word for word. That the page shows that same text is tested.
 
 **Her letter never relies on a defeated reason.** It's proved that its paragraphs cite all the reasons that stand and no others, that none of them objects to another, and that it carries her decision and whether that was a tie. It's also proved that they begin with the standing motives that she follows, as her causes, and end with those that she doesn't, as the cost. Turning all that into words is only tested: a letter of each kind is read back in full, and each sentence has to have its own reason's telltale words. No check can say that a sentence means what its reason does.
+
+**Her sentences fit her answer.** If she accepts, she's coming for as long as the closing observatory lasts, and she means to try though she isn't good enough. If she declines, and has heard what the tablets cost, she says that the wage would have paid for them. It's proved that no reason's sentence has the words “coming” or “mean to try” in a letter that declines, or “would have paid” in one that accepts. It's also proved that once she has heard their price, she cites the tablets only if the wage stands. That each second wording is used when it should be is only tested, on 2,048 sets of reasons.
 
 **A week is fourteen conversations.** It's proved that a week has no more than that, and that until then there's always a question that she can ask. Each brings a reason that's new to her, which is a motive or else answers one that she holds. She can ask any such question of someone who's in, and of someone who's out only if nobody who's in has one. The list for each door has just the questions that she can ask there. What's judged is just her first two reasons and those that she has heard. The hours, who's out in each, who tells what, and that each reason has its own conversation and card are only tested.
 

@@ -54,7 +54,7 @@ view Sheet(written: Letter) {
             on.focus={game.point_at(reason)}
             on.blur={game.point_at(none)}
           >
-            {wording.sentence(reason)}
+            {wording.sentence(reason, written)}
           </span>
           " "
         }

@@ -21,7 +21,7 @@ test "a whole week, played by hand, ends in a letter made of what stands" {
     :see_the_world, :always_wanted, :irene_helps, :courting, :engaged, :cottage, :boats_need_me,
   ]
   expect tab.is_visible("Marta is leaving town") and tab.count(css(".knot")) == 0
-  expect tab.texts(css(".sentence")) == standing.map(it => "{wording.sentence(it)}")
+  expect tab.texts(css(".sentence")) == standing.map(it => "{wording.usual_sentence(it)}")
   expect listed(tab, "Left out of the letter") == [
     "defeated i may be in love with rui",
     "defeated papa needs me here",
@@ -57,7 +57,7 @@ test "on the last night, the web, the vane and the letter all show the same mind
 
   standing = Reason.all.filter(it => mind.stands(it))
   expect tab.texts(css(".sentence")).sorted()
-    == standing.map(it => "{wording.sentence(it)}").sorted()
+    == standing.map(it => "{wording.sentence(it, write(mind))}").sorted()
   expect listed(tab, "Left out of the letter").size == 16 - standing.size
   tab.click("Copy the letter")
   expect tab.copied() == tab.texts(css(".letter p")).join("\n\n")
@@ -165,8 +165,9 @@ test "each sentence lights its own card and no other, by mouse, keyboard or fing
   tab = open_after(asked)
   tab.set_frame_rate(2)
   tab.focus(css("#scene"))
-  for reason in write(week_of(asked).mind()).paragraphs.flat_map(it => it.reasons) {
-    sentence = css(".sentence", text: wording.sentence(reason))
+  written = write(week_of(asked).mind())
+  for reason in written.paragraphs.flat_map(it => it.reasons) {
+    sentence = css(".sentence", text: wording.sentence(reason, written))
     match means {
       :mouse => tab.hover(sentence)
       :keyboard => tab.press("tab")

@@ -8,11 +8,17 @@ pub type Part = because | learned | despite
 // There's one sentence for each of these reasons.
 pub data Paragraph { key topic: Topic, part: Part, reasons: List<Reason> }
 
-pub data Letter { decision: Side, is_tie: Bool, paragraphs: List<Paragraph> }
+pub data Letter {
+  decision: Side,
+  is_tie: Bool,
+  has_priced_tablets: Bool,
+  paragraphs: List<Paragraph>,
+}
 
 pub fn write(mind: Mind) -> Letter {
   claim result.decision == mind.decision()
   claim result.is_tie == (weight_for(:go, mind.verdict) == weight_for(:stay, mind.verdict))
+  claim result.has_priced_tablets == mind.verdict.has(:tablets_dear)
   claim every reason: Reason {
     cites(result.paragraphs, reason) == (mind.verdict.get(reason) == :standing)
   }
@@ -32,7 +38,12 @@ pub fn write(mind: Mind) -> Letter {
     are_in_order(result.paragraphs[at - 1], result.paragraphs[at])
   }
 
-  Letter { decision: mind.decision(), is_tie: mind.lean() == 0, paragraphs: paragraphs_from(mind) }
+  Letter {
+    decision: mind.decision(),
+    is_tie: mind.lean() == 0,
+    has_priced_tablets: mind.holds(:tablets_dear),
+    paragraphs: paragraphs_from(mind),
+  }
 }
 
 fn paragraphs_from(mind: Mind) -> List<Paragraph> {
@@ -76,6 +87,15 @@ fn paragraph_on(topic: Topic, mind: Mind) -> Paragraph {
 fn part_for(topic: Topic, mind: Mind) -> Part {
   if not mind.stands(topic.motive) { return :learned }
   if topic.side == mind.decision() { :because } else { :despite }
+}
+
+// The sentence on the tablets may say that the wage would have paid for them, so it has to stand.
+pub proof fn priced_tablets_need_the_wage(mind: Mind) {
+  claim if mind.holds(:tablets_dear) and mind.stands(:tablets) { mind.stands(:good_wage) }
+
+  prove every it in objections {
+    if it.to == :tablets_dear { it.from == :good_wage }
+  }
 }
 
 pub proof fn same_reasons_same_letter(first: [Reason], second: [Reason]) {

@@ -1,5 +1,5 @@
 import ./weeks { week_from }
-import ./wording { plain_text, sentence }
+import ./wording { plain_text, sentence, usual_sentence }
 
 test "a letter gives her reasons, then what she learned, then what it costs" {
   mind =
@@ -11,8 +11,8 @@ test "a letter gives her reasons, then what she learned, then what it costs" {
     "To build instruments, and not only mend them, is the work I was made for.",
     "I want to see what is on the other side of all that water.",
     "On the wage you offer, I could send money home every month.",
-    "I have asked a great many questions this week. {sentence(:irene_helps)}",
-    "Do not think that this costs me nothing. {sentence(:boats_need_me)}",
+    "I have asked a great many questions this week. {usual_sentence(:irene_helps)}",
+    "Do not think that this costs me nothing. {usual_sentence(:boats_need_me)}",
     "The swallow on our roof is pointing out to sea. Keep a bench for me by the window.",
     "Marta Varela",
   ]
@@ -29,9 +29,9 @@ test "a letter that declines gives her motives for staying, and counts the job a
     "Thank you for choosing me. I must decline the post, and you deserve to know why.",
     "My father is seventy-four, and he needs me.",
     "There is a ferryman here called Rui, and I believe I love him.",
-    "I have asked a great many questions this week. {sentence(:running_away)}",
+    "I have asked a great many questions this week. {usual_sentence(:running_away)}",
     "My father can look after the fleet’s barometers without me.",
-    "Do not think that this costs me nothing. {sentence(:real_work)}",
+    "Do not think that this costs me nothing. {usual_sentence(:real_work)}",
     "On the wage you offer, I could send money home every month.",
     "The swallow on our roof is pointing up the street. Send me a postcard of your wind.",
     "Marta Varela",
@@ -44,7 +44,7 @@ test "on a tie she declines too, and the swallow points neither way" {
     "Dear Dr. Halloran,",
     "I must decline the post. My reasons have come out even, and I will not cross the world on a tie.",
     "My father is seventy-four, and he needs me.",
-    "Do not think that this costs me nothing. {sentence(:real_work)}",
+    "Do not think that this costs me nothing. {usual_sentence(:real_work)}",
     "The swallow on our roof will not turn either way. Ask me again some year.",
     "Marta Varela",
   ]
@@ -57,9 +57,10 @@ test "she says that it was a tie only if it was" {
 
 test "the text has each standing reason once, and no other" (picks: [u8; 14]) {
   mind = week_from(picks).mind()
-  text = plain_text(write(mind))
+  written = write(mind)
+  text = plain_text(written)
   for reason in Reason.all {
-    times = text.split_text(sentence(reason)).list().size - 1
+    times = text.split_text(sentence(reason, written)).list().size - 1
     expect times == if mind.stands(reason) { 1 } else { 0 }
   }
 }

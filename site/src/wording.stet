@@ -39,7 +39,7 @@ pub fn closing(letter: Letter) -> Str {
 pub fn plain_text(letter: Letter) -> Text {
   var blocks: List<Text> = [dateline, greeting, opening(letter)]
   for at, paragraph in letter.paragraphs {
-    blocks.push(lead_in(letter, at) + paragraph.reasons.map(it => sentence(it)).join(" "))
+    blocks.push(lead_in(letter, at) + paragraph.reasons.map(it => sentence(it, letter)).join(" "))
   }
 
   blocks.push(closing(letter))
@@ -55,9 +55,27 @@ pub proof fn same_reasons_same_words(first: [Reason], second: [Reason]) {
   same_reasons_same_letter(first, second)
 }
 
+// Three reasons have a second wording, since the usual one would argue with her answer.
+pub fn sentence(reason: Reason, letter: Letter) -> Str {
+  // A letter that declines never speaks of coming, nor one that accepts of a wage forgone.
+  claim if letter.decision == :stay {
+    not result.contains("coming") and not result.contains("mean to try")
+  }
+
+  claim if letter.decision == :go { not result.contains("would have paid") }
+
+  match (reason, letter.decision) {
+    (:closing, :go) => "The newspaper says that your observatory is to close, so I am coming for as long as it lasts."
+    (:not_good_enough, :go) =>
+      "I have no diploma, and I do not believe I am equal to the post, but I mean to try."
+    (:tablets, :stay) if letter.has_priced_tablets => "There are new tablets that could keep him steady for years, and your wage would have paid for them."
+    else => usual_sentence(reason)
+  }
+}
+
 // Other reasons may have fallen or never been heard. So a sentence has to hold by itself, or refer
 // only to one that always stands when it does.
-pub table sentence(reason: Reason) -> Str {
+pub table usual_sentence(reason: Reason) -> Str {
   :in_love         => "There is a ferryman here called Rui, and I believe I love him."
   :engaged         => "I am told that Rui, our ferryman, is engaged to be married."
   :bia_wrong       => "There is a rumor about our ferryman, but it comes from the bakery, where they are never right."

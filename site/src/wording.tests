@@ -1,3 +1,5 @@
+import ./reasons { Side }
+
 // Words that belong to one reason alone. The letter's tests look a reason up by `sentence`, so they
 // wouldn't notice if it had been given the sentence of the reason that it defeats.
 table telltale(reason: Reason) -> Str {
@@ -39,7 +41,13 @@ table telltale(reason: Reason) -> Str {
 
 test "each reason is put in its own words, and in no other's" {
   reason = Reason.all[each(0..Reason.all.size)]
-  expect Reason.all.filter(it => sentence(reason).contains(telltale(it))) == [reason]
+  letter = Letter {
+    ..write(Mind([])),
+    decision: each(Side.stay, Side.go),
+    has_priced_tablets: each(false, true),
+  }
+
+  expect Reason.all.filter(it => sentence(reason, letter).contains(telltale(it))) == [reason]
 }
 
 test "a sentence that refers back comes right after the one that it means, whatever else she holds" (
@@ -52,9 +60,10 @@ test "a sentence that refers back comes right after the one that it means, whate
   for (meant, referring) in pairs {
     // She can't have asked about a reason without holding the one that it answers.
     between = referring.answers else panic("a motive refers to nothing")
-    text = plain_text(write(Mind(others + [meant, between, referring])))
-    expect text.contains(sentence(referring))
-      == text.contains("{sentence(meant)} {sentence(referring)}")
+    letter = write(Mind(others + [meant, between, referring]))
+    text = plain_text(letter)
+    expect text.contains(sentence(referring, letter))
+      == text.contains("{sentence(meant, letter)} {sentence(referring, letter)}")
   }
 }
 
