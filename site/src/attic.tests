@@ -1,6 +1,6 @@
 import test_tabs { BoundingBox, BrowserTab, css, wait }
 import ./playing { ask_about, open_after }
-import ./weeks { leaving }
+import ./weeks { leaving, wage_lost }
 
 with test_tabs
 
@@ -58,6 +58,29 @@ fn zoom_and_press(tab: BrowserTab, buttons: [Str]) {
     wait(1s)
     expect tab.bounding_box(css(".web")) == chosen
   }
+}
+
+test "in a web that's zoomed in twice, Tab shows each card that it reaches" {
+  set_time_limit(120s)
+  tab = open_after(wage_lost)
+  tab.resize(1440, 860)
+  tab.click("Zoom in")
+  tab.click("Zoom in")
+  wait(1s)
+  width = tab.bounding_box(css(".web")).width
+  tab.focus("Her reasons")
+  for _ in 0..16 {
+    tab.press("tab")
+    expect is_within(tab.bounding_box(css(".reason:focus")), tab.bounding_box(css(".attic")))
+    expect (tab.bounding_box(css(".web")).width - width).abs() < 0.01
+  }
+}
+
+fn is_within(inner: BoundingBox, outer: BoundingBox) -> Bool {
+  outer.x <= inner.x
+    and inner.x + inner.width <= outer.x + outer.width
+    and outer.y <= inner.y
+    and inner.y + inner.height <= outer.y + outer.height
 }
 
 test "the web is still there on a 1280 by 1024 screen that's magnified to 400%" {
