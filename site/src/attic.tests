@@ -1,6 +1,7 @@
 import test_tabs { BoundingBox, BrowserTab, css, wait }
 import ./playing { ask_about, open_after }
 import ./weeks { leaving, wage_lost }
+import ./wording
 
 with test_tabs
 
@@ -12,8 +13,7 @@ test "on a phone, the page fits and a new reason is shown large enough to read" 
   wait(1s)
   (card, frame) = (tab.bounding_box(css(".lit")), tab.bounding_box(css(".attic")))
   expect card.width > 85.0
-  expect frame.x <= card.x and card.x + card.width <= frame.x + frame.width
-  expect frame.y <= card.y and card.y + card.height <= frame.y + frame.height
+  expect is_within(card, frame)
   expect not tab.overflows_horizontally(css("html"))
     and not tab.overflows_horizontally(css(".journal"))
 
@@ -74,6 +74,85 @@ test "in a web that's zoomed in twice, Tab shows each card that it reaches" {
     expect is_within(tab.bounding_box(css(".reason:focus")), tab.bounding_box(css(".attic")))
     expect (tab.bounding_box(css(".web")).width - width).abs() < 0.01
   }
+}
+
+test "the keyboard pans to any card or face that's out of the frame, and to no other" {
+  set_time_limit(120s)
+  (width, height, scale) = each((1440, 860, 2), (1024, 500, 4), (390, 800, 4), (320, 256, 2))
+  tab = open_after(wage_lost[..13])
+  tab.set_frame_rate(2)
+  tab.resize(width, height)
+  for _ in 0..scale / 2 { tab.click("Zoom in") }
+  wait(1s)
+  tab.focus("Her reasons")
+  count = tab.count(css(".web > button"))
+  window = BoundingBox { x: 0.0, y: 0.0, width: F64(width), height: F64(height) }
+  for stop in 0..count { expect_shown_by(tab, "tab", stop, window) }
+  for stop in reverse 0..count - 1 { expect_shown_by(tab, "shift+tab", stop, window) }
+}
+
+// Presses a key that brings the focus to the card or face that's at this place among them.
+fn expect_shown_by(tab: BrowserTab, key: Str, stop: Int, window: BoundingBox) {
+  button = css(".web > :nth-child({stop + 1} of button)")
+  was_shown = is_within(tab.bounding_box(button), tab.bounding_box(css(".attic")))
+  before = pan(tab)
+  tab.press(key)
+  expect tab.is_focused(button)
+  shown = tab.bounding_box(button)
+  expect is_within(shown, tab.bounding_box(css(".attic"))) and is_within(shown, window)
+  after = pan(tab)
+  expect (after.width - before.width).abs() < 0.01 and (after == before) == was_shown
+}
+
+// Where the web is in its frame, however the page has scrolled.
+fn pan(tab: BrowserTab) -> BoundingBox {
+  (web, frame) = (tab.bounding_box(css(".web")), tab.bounding_box(css(".attic")))
+  BoundingBox { ..web, x: web.x - frame.x, y: web.y - frame.y }
+}
+
+test "a click or a tap on a card that's partly out of the frame doesn't pan" {
+  set_time_limit(120s)
+  tab = open_after(wage_lost)
+  tab.resize(1440, 860)
+  tab.click("Zoom in")
+  wait(1s)
+  (before, frame) = (pan(tab), tab.bounding_box(css(".attic")))
+  tablets = "New tablets could steady it: defeated"
+  card = tab.bounding_box(tablets)
+  expect card.overlaps(frame) and not is_within(card, frame)
+
+  (x, y) = (card.x + card.width / 2.0 - frame.x, card.y + 20.0 - frame.y)
+  if each(true, false) {
+    tab.point_at(css(".attic"), x, y)
+    tab.pointer_down()
+    tab.pointer_up()
+  } else {
+    tab.finger_down(css(".attic"), x, y)
+    tab.finger_up()
+  }
+
+  wait(1s)
+  expect tab.count(css(".why")) == 1 and pan(tab) == before
+  tab.click("Close")
+  expect tab.is_focused(tablets) and pan(tab) == before
+}
+
+test "lighting a card that's out of the frame from its sentence doesn't pan" {
+  set_time_limit(120s)
+  tab = open_after(wage_lost)
+  tab.resize(1440, 860)
+  tab.click("Zoom in")
+  wait(1s)
+  before = pan(tab)
+  if each(true, false) {
+    tab.hover(css(".sentence", text: wording.usual_sentence(:in_love)))
+  } else {
+    tab.focus(css("#scene"))
+    tab.press("tab")
+  }
+
+  expect not is_within(tab.bounding_box(css(".lit")), tab.bounding_box(css(".attic")))
+  expect pan(tab) == before
 }
 
 fn is_within(inner: BoundingBox, outer: BoundingBox) -> Bool {
