@@ -15,8 +15,7 @@ It's written in Stet, whose pages are experimental. This one has been tried only
 
 The brief settles none of these, so each is as it was built.
 
-1. **Should Tab move a zoomed web?** It can reach a card that's out of the frame, and the player has to pan or zoom out to see it. The web could follow the focus.
-2. **Should the letter be printable?** The page has no print styles, so paper gets only the part of the letter that's scrolled into view. It can be copied whole.
+1. **Should the letter be printable?** The page has no print styles, so paper gets only the part of the letter that's scrolled into view. It can be copied whole.
 
 ## The rules
 
@@ -53,7 +52,9 @@ Only the judging is proved to end and never to panic. The other proofs are about
 - Most people are out at one hour of the day. If nobody who's in has anything to tell her, she can go and find the others.
 - The order of her errands affects which questions she gets to ask, but never what she makes of the answers.
 - A face in the web is about her next errand, even while she's still in a conversation.
-- On a phone, a conversation zooms the web to its reason, and out again when it ends. Nothing else moves the player's zoom.
+- On a phone, a conversation zooms the web to its reason, and out again when it ends.
+- When the keyboard brings the focus to a card or a face that isn't wholly in the frame, the web pans to put it in the middle, or as near as its edges allow, at the same magnification. Escape from a card's dialog counts, since it gives the focus back to the card.
+- Nothing but those two moves the player's zoom.
 - A save has only the questions that she asked, so an older one is judged by today's web.
 - A save that can't be read gives a new week, and the page says so.
 

@@ -93,21 +93,22 @@ test "the keyboard pans to any card or face that's out of the frame, and to no o
 
 // Presses a key that brings the focus to the card or face that's at this place among them.
 fn expect_shown_by(tab: BrowserTab, key: Str, stop: Int, window: BoundingBox) {
-  button = css(".web > :nth-child({stop + 1} of button)")
-  was_shown = is_within(tab.bounding_box(button), tab.bounding_box(css(".attic")))
-  before = pan(tab)
+  button = ".web > :nth-child({stop + 1} of button)"
+  before = look_at(tab, button)
   tab.press(key)
-  expect tab.is_focused(button)
-  shown = tab.bounding_box(button)
-  expect is_within(shown, tab.bounding_box(css(".attic"))) and is_within(shown, window)
-  after = pan(tab)
-  expect (after.width - before.width).abs() < 0.01 and (after == before) == was_shown
+  after = look_at(tab, "{button}:focus")
+  expect is_within(after.button, after.frame) and is_within(after.button, window)
+  expect (after.pan.width - before.pan.width).abs() < 0.01
+  expect (after.pan == before.pan) == is_within(before.button, before.frame)
 }
 
-// Where the web is in its frame, however the page has scrolled.
-fn pan(tab: BrowserTab) -> BoundingBox {
-  (web, frame) = (tab.bounding_box(css(".web")), tab.bounding_box(css(".attic")))
-  BoundingBox { ..web, x: web.x - frame.x, y: web.y - frame.y }
+// `pan` is where the web is in its frame, however the page has scrolled.
+data Sight { frame: BoundingBox, pan: BoundingBox, button: BoundingBox }
+
+fn look_at(tab: BrowserTab, selector: Str) -> Sight {
+  [frame, web, button] = tab.bounding_boxes(css(".attic, .web, {selector}"))
+    else panic("{selector} should match one button")
+  Sight { frame, pan: BoundingBox { ..web, x: web.x - frame.x, y: web.y - frame.y }, button }
 }
 
 test "a click or a tap on a card that's partly out of the frame doesn't pan" {
@@ -116,9 +117,9 @@ test "a click or a tap on a card that's partly out of the frame doesn't pan" {
   tab.resize(1440, 860)
   tab.click("Zoom in")
   wait(1s)
-  (before, frame) = (pan(tab), tab.bounding_box(css(".attic")))
-  tablets = "New tablets could steady it: defeated"
-  card = tab.bounding_box(tablets)
+  tablets = ".reason[aria-label^='New tablets']"
+  before = look_at(tab, tablets)
+  (card, frame) = (before.button, before.frame)
   expect card.overlaps(frame) and not is_within(card, frame)
 
   (x, y) = (card.x + card.width / 2.0 - frame.x, card.y + 20.0 - frame.y)
@@ -132,9 +133,9 @@ test "a click or a tap on a card that's partly out of the frame doesn't pan" {
   }
 
   wait(1s)
-  expect tab.count(css(".why")) == 1 and pan(tab) == before
+  expect tab.count(css(".why")) == 1 and look_at(tab, tablets) == before
   tab.click("Close")
-  expect tab.is_focused(tablets) and pan(tab) == before
+  expect look_at(tab, "{tablets}:focus") == before
 }
 
 test "lighting a card that's out of the frame from its sentence doesn't pan" {
@@ -143,7 +144,7 @@ test "lighting a card that's out of the frame from its sentence doesn't pan" {
   tab.resize(1440, 860)
   tab.click("Zoom in")
   wait(1s)
-  before = pan(tab)
+  before = tab.bounding_box(css(".web"))
   if each(true, false) {
     tab.hover(css(".sentence", text: wording.usual_sentence(:in_love)))
   } else {
@@ -152,7 +153,7 @@ test "lighting a card that's out of the frame from its sentence doesn't pan" {
   }
 
   expect not is_within(tab.bounding_box(css(".lit")), tab.bounding_box(css(".attic")))
-  expect pan(tab) == before
+  expect tab.bounding_box(css(".web")) == before
 }
 
 fn is_within(inner: BoundingBox, outer: BoundingBox) -> Bool {
