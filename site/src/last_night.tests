@@ -185,3 +185,13 @@ test "each sentence lights its own card and no other, by mouse, keyboard or fing
 
   expect tab.count(css(".lit")) == 0
 }
+
+test "a letter that's printed from a phone is whole, down to her name" {
+  set_time_limit(120s)
+  tab = open_after(price_unheard)
+  tab.resize(390, 800)
+  tab.set_printing(true)
+  (name, journal) = (tab.bounding_box(css(".signature")), tab.bounding_box(css(".journal")))
+  expect tab.texts(css(".signature")) == ["Marta Varela"]
+  expect name.y + name.height <= journal.y + journal.height
+}
