@@ -2,7 +2,7 @@
 
 Marta has a job offer overseas and five days to answer. You choose her fourteen errands: pick someone who's in, and one question to ask them. Each answer hangs a reason in the web under her weathervane, where it may defeat or rescue others. There are 32 questions, so no week has time for them all.
 
-Click a card to see why it stands or doesn't, or a face in the web to go to that person. On Friday night she writes her letter. Point at a sentence, tap it or reach it with Tab to light its card. You can then watch the same week again in a shuffled order. The week is saved in the browser.
+Click a card to see why it stands or doesn't, or a face in the web to go to that person. On Friday night she writes her letter. Point at a sentence, tap it or reach it with Tab to light its card. You can then copy it, print it, or watch the same week again in a shuffled order. The week is saved in the browser.
 
 It's written in Stet, whose pages are experimental. This one has been tried only in Chromium.
 
@@ -10,12 +10,6 @@ It's written in Stet, whose pages are experimental. This one has been tried only
     stet test           # checks the code and runs its tests
     stet prove          # proves its claims
     stet release        # writes the site to site/dist
-
-## Open questions for the owner
-
-The brief settles none of these, so each is as it was built.
-
-1. **Should the letter be printable?** The page has no print styles, so paper gets only the part of the letter that's scrolled into view. It can be copied whole.
 
 ## The rules
 
@@ -55,6 +49,7 @@ Only the judging is proved to end and never to panic. The other proofs are about
 - On a phone, a conversation zooms the web to its reason, and out again when it ends.
 - When the keyboard brings the focus to a card or a face that isn't wholly in the frame, the web pans to put it in the middle, or as near as its edges allow, at the same magnification. Escape from a card's dialog counts, since it gives the focus back to the card.
 - Nothing but those two moves the player's zoom.
+- While the letter is showing, paper gets all of it and nothing else, even if a dialog is open over it. At any other time, which includes a replay, the page prints as it is.
 - A save has only the questions that she asked, so an older one is judged by today's web.
 - A save that can't be read gives a new week, and the page says so.
 

@@ -126,3 +126,12 @@ body { background: var(--night) }
 @media (prefers-reduced-motion: reduce) {
   *, ::before, ::after { animation: none !important; transition: none !important }
 }
+
+/* While the letter is showing, paper gets only that, and the boxes round it grow to hold it. */
+@media print {
+  :has(.letter) { display: block; height: auto; padding: 0; overflow: visible; background: white }
+  :has(.letter) > :not(.letter, :has(.letter)) { display: none }
+
+  /* The scene may still be fading in. */
+  .scene:has(.letter) { opacity: 1 !important; translate: none !important }
+}

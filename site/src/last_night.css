@@ -17,3 +17,12 @@
 .sentence:is(:hover, :focus) { background: #ffe9b8 }
 
 @keyframes ink { from { opacity: 0; filter: blur(2px) } }
+
+@media print {
+  .letter { margin: 0; border: 0; background: none; box-shadow: none }
+  .signature { justify-self: end }
+  .sentence:is(:hover, :focus) { background: none; outline: none }
+
+  /* This overrides the animation without stopping it, so it won't start over after printing. */
+  .letter p { opacity: 1 !important; filter: none !important }
+}
