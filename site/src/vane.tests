@@ -88,3 +88,22 @@ test "a screen reader is told what the signs say" {
   tab = open_after([:good_wage])
   expect tab.name_of(css(".sky > svg")) == "The weathervane: 3 for staying, 4 for going"
 }
+
+// Where the tip is at six moments in the next second or so.
+fn tips_over_time(tab: BrowserTab) -> List<F64> {
+  List.filled_by(6, _ => {
+    wait(150ms)
+    tip(tab)
+  })
+}
+
+test "turning on reduced motion stills a trembling vane, and turning it off sets it going again" {
+  set_time_limit(120s)
+  tab = open_after([:good_wage, :irene_helps, :closing, :reprieve])
+  tab.set_frame_rate(20)
+  expect tips_over_time(tab).any(it => it != 0.0)
+  tab.set_reduced_motion(true)
+  expect tips_over_time(tab).all(it => it == 0.0)
+  tab.set_reduced_motion(false)
+  expect tips_over_time(tab).any(it => it != 0.0)
+}
