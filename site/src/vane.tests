@@ -107,3 +107,21 @@ test "turning on reduced motion stills a trembling vane, and turning it off sets
   tab.set_reduced_motion(false)
   expect tips_over_time(tab).any(it => it != 0.0)
 }
+
+test "the vane follows the motion setting at once, whatever it was doing and however the page began" {
+  set_time_limit(120s)
+  (last, mark, has_doubts) =
+    each((reasons.Reason.irene_helps, 90.4, false), (reasons.Reason.reprieve, -75.8, true))
+  tab = open_after([:closing, :see_the_world])
+  tab.set_frame_rate(20)
+  tab.set_reduced_motion(each(false, true))
+  tab.reload()
+  ask_about(tab, last)
+  wait(200ms)
+  for _ in 0..2 {
+    tab.set_reduced_motion(true)
+    expect tip(tab) == mark and tips_over_time(tab).all(it => it == mark)
+    tab.set_reduced_motion(false)
+    expect tips_over_time(tab).any(it => it != mark) == has_doubts
+  }
+}
