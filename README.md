@@ -49,6 +49,7 @@ Only the judging is proved to end and never to panic. The other proofs are about
 - On a phone, a conversation zooms the web to its reason, and out again when it ends.
 - When the keyboard brings the focus to a card or a face that isn't wholly in the frame, the web pans to put it in the middle, or as near as its edges allow, at the same magnification. Escape from a card's dialog counts, since it gives the focus back to the card.
 - Nothing but those two moves the player's zoom.
+- A doubt makes the vane tremble. With reduced motion it points straight where she leans, and it follows that setting as soon as it changes.
 - While the letter is showing, paper gets all of it and nothing else, even if a dialog is open over it. At any other time, which includes a replay, the page prints as it is.
 - A save has only the questions that she asked, so an older one is judged by today's web.
 - A save that can't be read gives a new week, and the page says so.

@@ -1,17 +1,25 @@
 // The weathervane, which swings to match her lean. The top of the roof is at (0, 0).
+import browser
 import ./game
 import ./reasons { Side }
 import ./swallow { Swing, heading_for, on_dial }
 
+const reduced_motion = "(prefers-reduced-motion: reduce)"
+
 pub view Vane() {
+  var is_motion_reduced = Window.matches_media(reduced_motion)
   var swing = Swing { heading: heading_for(game.mind.lean()) }
   live target = heading_for(game.mind.lean())
   live has_doubts = game.mind.verdict.any((_, status) => status == :in_doubt)
 
-  task turn {
-    restart on @target, @has_doubts
+  task follow_setting {
+    window.match_media(reduced_motion).on_change(change => @is_motion_reduced = change.matches)
+  }
 
-    if Window.matches_media("(prefers-reduced-motion: reduce)") {
+  task turn {
+    restart on @target, @has_doubts, @is_motion_reduced
+
+    if @is_motion_reduced {
       @swing = Swing { heading: @target }
       return
     }
