@@ -27,7 +27,7 @@ Both proofs take the web as given. That the story's web has each of its 36 objec
 
 **Her letter never relies on a defeated reason.** It's proved that its paragraphs cite all the reasons that stand and no others, that none of them objects to another, and that it carries her decision and whether that was a tie. It's also proved that they begin with the standing motives that she follows, as her causes, and end with those that she doesn't, as the cost. Turning all that into words is only tested: a letter of each kind is read back in full, and each sentence has to have its own reason's telltale words. No check can say that a sentence means what its reason does.
 
-**Her sentences fit her answer.** If she accepts, she's coming for as long as the closing observatory lasts, and she means to try though she isn't good enough. If she declines, and has heard what the tablets cost, she says that the wage would have paid for them. It's proved that no reason's sentence has the words “coming” or “mean to try” in a letter that declines, or “would have paid” in one that accepts. It's also proved that once she has heard their price, she cites the tablets only if the wage stands. That each second wording is used when it should be is only tested, on 2,048 sets of reasons.
+**Her sentences fit her answer.** Three reasons have a second wording. If she accepts, the closing adds that she's coming for as long as it lasts, and “I'm not good enough” that she means to try. If she declines, and has heard what the tablets cost, she says that the wage would have paid for them. It's proved that no reason's sentence has the words “coming” or “mean to try” in a letter that declines, or “would have paid” in one that accepts. It's also proved that once she has heard their price, she cites the tablets only if the wage stands. That each second wording is used when it should be is only tested, on 2,048 sets of reasons.
 
 **A week is fourteen conversations.** It's proved that a week has no more than that, and that until then there's always a question that she can ask. Each brings a reason that's new to her, which is a motive or else answers one that she holds. She can ask any such question of someone who's in, and of someone who's out only if nobody who's in has one. The list for each door has just the questions that she can ask there. What's judged is just her first two reasons and those that she has heard. The hours, who's out in each, who tells what, and that each reason has its own conversation and card are only tested.
 
@@ -35,7 +35,7 @@ Both proofs take the web as given. That the story's web has each of its 36 objec
 
 **The page explains itself truly.** It's proved that a card's two lists have just the reasons that she holds against it, and those that it objects to. It's proved that a list of changes has every reason whose status changed, has a new one that doesn't stand, and gives no wrong status. The wording, and that a conversation compares the right two minds, are only tested.
 
-Only the judging is proved to end and never to panic. The other proofs are about calls that return. No proof reaches what the page draws, so tests read back the cards, the threads, the vane, the letter and the replay. Another tries fifty shapes of window, and checks that nothing covers a card. The style sheets' colors and the scenery have no check.
+Only the judging is proved to end and never to panic. The other proofs are about calls that return. No proof reaches what the page draws, so tests read back the cards, the threads, the vane, the letter and the replay. Another tries fifty shapes of window, and checks that nothing covers a card. Others Tab through a zoomed web, read the page with its print styles on, and change the motion setting. Tests don't see colors, animations or sheets of paper, so these were only tried by hand: that the printed letter is dark on white, is whole while it's still appearing and runs over several sheets, and that Tab works while the web is gliding. The scenery has no check.
 
 ## What the brief left open
 
