@@ -1,8 +1,8 @@
 # Should Marta Leave Town
 
-Marta has a job offer overseas and five days to answer. You choose her fourteen errands: pick someone who's in, and one question to ask them. Each answer hangs a reason in the web under her weathervane, where it may defeat or rescue others. There are 32 questions, so no week has time for them all.
+Marta has a job offer overseas and five days to answer. You choose her fourteen errands: pick someone who's in, and one question to ask them. Each answer hangs a reason in the web under her weathervane, where it may defeat or rescue others. There are 32 questions, so no week has time for them all. Six of them may confirm what she feared, and which ones do depends on the town.
 
-Click a card to see why it stands or doesn't, or a face in the web to go to that person. On Friday night she writes her letter. Point at a sentence, tap it or reach it with Tab to light its card. You can then copy it, print it, or watch the same week again in a shuffled order. The week is saved in the browser.
+Click a card to see why it stands or doesn't, or a face in the web to go to that person. “Her reasons” lists the cards in ordinary type. On Friday night she writes her letter. Point at a sentence, tap it or reach it with Tab to light its card. You can then copy it, print it, watch the same week again in a shuffled order, or see her a year later. The week is saved in the browser.
 
 It's written in Stet, whose pages are experimental. This one has been tried only in Chromium.
 
@@ -30,6 +30,16 @@ Both proofs take the web as given. That the story's web has each of its 36 objec
 **Her sentences fit her answer.** Three reasons have a second wording. If she accepts, the closing adds that she's coming for as long as it lasts, and “I'm not good enough” that she means to try. If she declines, and has heard what the tablets cost, she says that the wage would have paid for them. It's proved that no reason's sentence has the words “coming” or “mean to try” in a letter that declines, or “would have paid” in one that accepts. It's also proved that once she has heard their price, she cites the tablets only if the wage stands. That each second wording is used when it should be is only tested, on 2,048 sets of reasons.
 
 **A week is fourteen conversations.** It's proved that a week has no more than that, and that until then there's always a question that she can ask. Each brings a reason that's new to her, which is a motive or else answers one that she holds. She can ask any such question of someone who's in, and of someone who's out only if nobody who's in has one. The list for each door has just the questions that she can ask there. What's judged is just her first two reasons and those that she has heard. The hours, who's out in each, who tells what, and that each reason has its own conversation and card are only tested.
+
+**Each week has a town,** in which one, two or three of six questions get a second answer in place of the usual one. It's drawn evenly from those 41, and kept with the week. A new town always differs from the last.
+
+**In one town, a question always gets the same answer,** and she never holds both of its answers. Nothing objects to a second answer, and it opens no question.
+
+**Nothing gives away an answer that she hasn't heard.** Outside “A year later”, two towns that have given the same answers show the same page. Her decision and her letter rest only on what she heard.
+
+**“A year later” judges all that the town could have told her,** by the usual rules, and can't be reached before her letter.
+
+**A save is read only if it could have been played in its town.** An older one opens in the town with no second answers, which is never drawn.
 
 **An errand isn't taken back by accident.** It's proved that the page begins again only after the player says yes, and the compiler checks that only that and asking a question write the save. Both rest on Stet's experimental model of a page. What those two write is only tested, as are reloading, a second tab and a damaged save.
 
