@@ -2,7 +2,7 @@
 // the same place, so the same reasons give the same picture in any order.
 import math { tau }
 import ./argument { Objection }
-import ./reasons { Reason, objections }
+import ./reasons { Reason, objections, question_of }
 
 pub const width = 1080.0
 pub const height = 540.0
@@ -21,33 +21,48 @@ fn Point.moved(self, across: F64, down: F64) -> Point { Point(@x + across, @y + 
 const hub = Point(width / 2.0, 0.0)
 
 // A reason hangs one row below the one that it answers, but the circle of gossip makes a triangle.
+// Both answers to a question hang where its face did, since she never holds the two together.
 pub fn row(reason: Reason) -> Int {
-  answered = reason.answers else return 0
+  answered = question_of(reason).answers else return 0
   if reason == :irene_muddled { row(answered) } else { row(answered) + 1 }
 }
 
 table column(reason: Reason) -> F64 {
-  :engaged or :bia_wrong or :lobo_jilted         => -3.5
-  :in_love                                       => -3.0
+  :engaged or :bia_wrong or :lobo_jilted    => -3.5
+  :in_love                                  => -3.0
   :irene_helps or :nobody_else or :irene_muddled => -2.5
-  :papa_needs_me                                 => -1.8
-  :hands_fine or :irene_moving or :courting      => -1.5
+  :papa_needs_me                            => -1.8
+  :hands_fine or :irene_moving or :courting => -1.5
   :boats_need_me or :papa_covers or :tremor or :tablets => -0.5
-  :tablets_dear                                  => -0.1
+  :tablets_dear                             => -0.1
   :good_wage or :high_rent or :cottage or :married_men => 0.42
-  :signed                                        => 0.96
-  :closing or :reprieve or :minister_gone        => 1.5
-  :real_work                                     => 1.8
+  :signed                                   => 0.96
+  :closing or :reprieve or :minister_gone   => 1.5
+  :real_work                                => 1.8
   :not_good_enough or :barograph or :papa_helped or :only_polished => 2.5
-  :see_the_world                                 => 3.0
+  :see_the_world                            => 3.0
   :running_away or :always_wanted or :mamas_dream or :atlas => 3.5
+  else                                      => column(question_of(reason))
+}
+
+// The gap between two columns that a second answer's thread goes up.
+table gap_for(reason: Reason) -> F64? {
+  :given_word       => -3.0
+  :house_sold       => -2.0
+  :nothing_steadies => -1.0
+  :no_house         => 0.96
+  :nothing_written  => 0.96
+  :mamas_pencil     => 3.0
+  else              => none
 }
 
 // The middle of a reason's card. The rows sag as silk does, and a gap parts staying from going.
 pub fn place(reason: Reason) -> Point {
-  across = column(reason) * 130.0 + column(reason).sign() * 14.0
+  across = from_middle(column(reason))
   hub.moved(across, 108.0 + F64(row(reason)) * 99.0 - across * across / 5500.0)
 }
+
+fn from_middle(columns: F64) -> F64 { columns * 130.0 + columns.sign() * 14.0 }
 
 // A cubic Bézier curve.
 pub data Thread { start: Point, leaving: Point, arriving: Point, end: Point }
@@ -79,6 +94,7 @@ pub fn thread(from: Reason, to: Reason) -> Thread {
   (source, target) = (place(from), place(to))
   rows_down = row(to) - row(from)
   if rows_down == 0 { return slung_below(source, target) }
+  if gap_for(from) is some(gap) { return past_a_card(source, target, hub.x + from_middle(gap)) }
   if rows_down > 1 { return down_the_gap(source, target) }
   if rows_down < -1 { return up_between_columns(source, target) }
 
@@ -136,6 +152,22 @@ fn up_between_columns(source: Point, target: Point) -> Thread {
   start = source.moved(0.0, -card_height / 2.0)
   end = target.moved(12.0 - card_width / 2.0, card_height / 2.0)
   Thread { start, leaving: start.moved(0.0, -170.0), arriving: end.moved(-26.0, 36.0), end }
+}
+
+// A second answer reaches two rows up, through the narrow gap beside the card that's between them.
+fn past_a_card(source: Point, target: Point, gap: F64) -> Thread {
+  (start, end) = (
+    Point(gap + (source.x - gap).clamp(-18.0, 18.0), source.y - card_height / 2.0),
+    Point(gap + (target.x - gap).clamp(-18.0, 18.0), target.y + card_height / 2.0),
+  )
+
+  // Each end overshoots the gap a little, which keeps the thread straight while it's in there.
+  Thread {
+    start,
+    leaving: Point(gap - (start.x - gap) / 3.0, start.y - 30.0),
+    arriving: Point(gap - (end.x - gap) / 3.0, end.y + 30.0),
+    end,
+  }
 }
 
 // The bare cobweb behind the reasons, as a path.

@@ -15,12 +15,22 @@ fn point_along(curve: Thread, t: F64) -> Point {
   Point(weighted.sum(it => it.0.x * it.1), weighted.sum(it => it.0.y * it.1))
 }
 
+// The cards that could be in the web along with this one, which is all but its question's other
+// answer.
+fn beside(reason: Reason) -> List<Reason> {
+  Reason.all.filter(it => question_of(it) != question_of(reason))
+}
+
+test "both answers to a question hang in the same place" {
+  expect Reason.all.all(it => place(it) == place(question_of(it)))
+}
+
 test "every card is inside the picture, and no two overlap" {
   for reason in Reason.all {
     here = place(reason)
     expect card_width / 2.0 < here.x < width - card_width / 2.0
     expect card_height / 2.0 < here.y < height - card_height / 2.0
-    for other in Reason.all.filter(it => it != reason) {
+    for other in beside(reason) {
       there = place(other)
       expect (here.x - there.x).abs() > card_width or (here.y - there.y).abs() > card_height
     }

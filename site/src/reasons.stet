@@ -16,41 +16,47 @@ pub table Topic | side: Side | weight: u8 | motive: Reason {
 }
 
 // Every reason but a motive is raised against another, which Marta has to hold before she asks.
-pub table Reason  | topic: Topic | answers: Reason? | label: Str {
-  in_love         | :rui         | none             | "I may be in love with Rui"
-  engaged         | :rui         | :in_love         | "They say Rui is engaged"
-  bia_wrong       | :rui         | :engaged         | "Bia’s gossip is never right"
-  lobo_jilted     | :rui         | :bia_wrong       | "Lobo says that out of spite"
-  irene_muddled   | :rui         | :lobo_jilted     | "Irene has the wrong Lobo"
-  nobody_else     | :rui         | :engaged         | "There is nobody else"
-  papa_needs_me   | :father      | none             | "Papa needs me here"
-  irene_helps     | :father      | :papa_needs_me   | "Irene can look in on him"
-  irene_moving    | :father      | :irene_helps     | "Irene is moving inland"
-  courting        | :father      | :irene_moving    | "She is staying to marry Papa"
-  hands_fine      | :father      | :papa_needs_me   | "Papa’s hands are fine"
-  tremor          | :father      | :hands_fine      | "The tremor will get worse"
-  tablets         | :father      | :tremor          | "New tablets could steady it"
-  tablets_dear    | :father      | :tablets         | "We could never afford them"
-  boats_need_me   | :boats       | none             | "The boats rely on my repairs"
-  papa_covers     | :boats       | :boats_need_me   | "Papa can mind the shop"
-  good_wage       | :money       | none             | "I could send money home"
-  high_rent       | :money       | :good_wage       | "Rent would eat the wage"
-  cottage         | :money       | :high_rent       | "The post has a free cottage"
-  married_men     | :money       | :cottage         | "It’s for married men only"
-  real_work       | :work        | none             | "This could be my life’s work"
-  closing         | :work        | :real_work       | "The observatory is closing"
-  reprieve        | :work        | :closing         | "The minister will keep it open"
-  minister_gone   | :work        | :reprieve        | "His promise left office with him"
-  signed          | :work        | :minister_gone   | "It’s all signed, in my name"
-  not_good_enough | :work        | :real_work       | "I’m not good enough"
-  barograph       | :work        | :not_good_enough | "My test piece beat forty others"
-  papa_helped     | :work        | :barograph       | "Papa fixed it in secret"
-  only_polished   | :work        | :papa_helped     | "He only polished the case"
-  see_the_world   | :world       | none             | "I want to see the world"
-  running_away    | :world       | :see_the_world   | "I’m just running from grief"
-  always_wanted   | :world       | :running_away    | "I have always wanted this"
-  mamas_dream     | :world       | :always_wanted   | "It was Mama’s dream, not mine"
-  atlas           | :world       | :mamas_dream     | "The pencil in the atlas is mine"
+pub table Reason   | topic: Topic | answers: Reason? | label: Str {
+  in_love          | :rui         | none             | "I may be in love with Rui"
+  engaged          | :rui         | :in_love         | "They say Rui is engaged"
+  bia_wrong        | :rui         | :engaged         | "Bia’s gossip is never right"
+  lobo_jilted      | :rui         | :bia_wrong       | "Lobo says that out of spite"
+  irene_muddled    | :rui         | :lobo_jilted     | "Irene has the wrong Lobo"
+  nobody_else      | :rui         | :engaged         | "There is nobody else"
+  given_word       | :rui         | :in_love         | "Rui has given his word"
+  papa_needs_me    | :father      | none             | "Papa needs me here"
+  irene_helps      | :father      | :papa_needs_me   | "Irene can look in on him"
+  irene_moving     | :father      | :irene_helps     | "Irene is moving inland"
+  courting         | :father      | :irene_moving    | "She is staying to marry Papa"
+  house_sold       | :father      | :irene_helps     | "Irene has sold the house"
+  hands_fine       | :father      | :papa_needs_me   | "Papa’s hands are fine"
+  tremor           | :father      | :hands_fine      | "The tremor will get worse"
+  tablets          | :father      | :tremor          | "New tablets could steady it"
+  nothing_steadies | :father      | :hands_fine      | "Nothing can steady his hands"
+  tablets_dear     | :father      | :tablets         | "We could never afford them"
+  boats_need_me    | :boats       | none             | "The boats rely on my repairs"
+  papa_covers      | :boats       | :boats_need_me   | "Papa can mind the shop"
+  good_wage        | :money       | none             | "I could send money home"
+  high_rent        | :money       | :good_wage       | "Rent would eat the wage"
+  cottage          | :money       | :high_rent       | "The post has a free cottage"
+  no_house         | :money       | :good_wage       | "No house comes with the post"
+  married_men      | :money       | :cottage         | "It’s for married men only"
+  real_work        | :work        | none             | "This could be my life’s work"
+  closing          | :work        | :real_work       | "The observatory is closing"
+  reprieve         | :work        | :closing         | "The minister will keep it open"
+  minister_gone    | :work        | :reprieve        | "His promise left office with him"
+  signed           | :work        | :minister_gone   | "It’s all signed, in my name"
+  nothing_written  | :work        | :reprieve        | "Nothing was put in writing"
+  not_good_enough  | :work        | :real_work       | "I’m not good enough"
+  barograph        | :work        | :not_good_enough | "My test piece beat forty others"
+  papa_helped      | :work        | :barograph       | "Papa fixed it in secret"
+  only_polished    | :work        | :papa_helped     | "He only polished the case"
+  see_the_world    | :world       | none             | "I want to see the world"
+  running_away     | :world       | :see_the_world   | "I’m just running from grief"
+  always_wanted    | :world       | :running_away    | "I have always wanted this"
+  mamas_dream      | :world       | :always_wanted   | "It was Mama’s dream, not mine"
+  atlas            | :world       | :mamas_dream     | "The pencil in the atlas is mine"
+  mamas_pencil     | :world       | :always_wanted   | "The pencil in the atlas is Mama’s"
 }
 
 pub Reason is Json
@@ -65,9 +71,34 @@ const crossings: List<Objection<Reason>> = [
   Objection { from: :closing, to: :good_wage },
   Objection { from: :signed, to: :closing },
   Objection { from: :signed, to: :married_men },
+  Objection { from: :given_word, to: :bia_wrong },
 ]
 
 pub const objections: List<Objection<Reason>> =
   Reason.all.filter_map(from => from.answers.map(to => Objection { from, to })) + crossings
+
+// A question goes by the name of its usual answer. These six have a second, which confirms a fear.
+pub table second_answer(question: Reason) -> Reason? {
+  :nobody_else => :given_word
+  :courting    => :house_sold
+  :tablets     => :nothing_steadies
+  :cottage     => :no_house
+  :signed      => :nothing_written
+  :atlas       => :mamas_pencil
+  else         => none
+}
+
+// The question that brings out a reason.
+pub table question_of(reason: Reason) -> Reason {
+  :given_word       => :nobody_else
+  :house_sold       => :courting
+  :nothing_steadies => :tablets
+  :no_house         => :cottage
+  :nothing_written  => :signed
+  :mamas_pencil     => :atlas
+  else              => reason
+}
+
+pub fn Reason.is_question(self) -> Bool { question_of(self) == self }
 
 pub fn Reason.is_motive(self) -> Bool { @answers is none }

@@ -50,6 +50,11 @@ pub fn conversation(reason: Reason) -> Conversation {
       "He drops the rope in the river, and they both watch it go.",
       "“The little box? That was my mother’s ring. I had it cleaned. In case.” He has gone red to the ears. “There’s no girl. There’s no other girl.”",
     )
+    :given_word => Conversation(
+      "Rui, are you engaged?",
+      "He goes on coiling the rope until there’s none left to coil.",
+      "“Since Easter. Her name is Lurdes, and Bia has it right, for once. I waited six years of Sundays for you to ask me something, Marta, and I never thought it would be that. I’ve given my word.”",
+    )
     :papa_needs_me => Conversation(
       "Who would look after you?",
       "On Sunday at supper, Papa spilled his soup and blamed the spoon.",
@@ -70,6 +75,11 @@ pub fn conversation(reason: Reason) -> Conversation {
       "Papa turns the kettle over and addresses the bottom of it.",
       "“Was moving. I went round on Saturday about a gutter, and I happened to mention marriage. Not until the year is out, mind. She’s unpacking. Close your mouth, Marta.”",
     )
+    :house_sold => Conversation(
+      "Did you know that Irene is moving?",
+      "Papa gives the kettle one tap too many, and looks at the dent.",
+      "“She’s sold it. To a dentist from Braga, beans and all. I witnessed the deed. She still offers to look in on me, and she means it, too. She keeps forgetting that she won’t be here.”",
+    )
     :hands_fine => Conversation(
       "How are your hands, really?",
       "He takes a scrap of tin and the small shears, and in a minute hands her a sardine, with scales.",
@@ -84,6 +94,11 @@ pub fn conversation(reason: Reason) -> Conversation {
       "Is there nothing to be done for the tremor?",
       "She digs a foreign journal out from under the cat.",
       "“There is something new. It’s no cure, but I have seen a man of eighty thread a needle on it. It could give him ten steady years.”",
+    )
+    :nothing_steadies => Conversation(
+      "Is there nothing to be done for the tremor?",
+      "She looks at a foreign journal, and leaves it where it is, under the cat.",
+      "“I have written to Lisbon, and to a man in Zurich. There are things for some kinds of tremor, but not for his kind. Buy him shirts without buttons, and don’t let him see you do it.”",
     )
     :tablets_dear => Conversation(
       "Help me work out what the tablets would cost.",
@@ -115,6 +130,11 @@ pub fn conversation(reason: Reason) -> Conversation {
       "It takes four operators. Dr. Halloran’s voice arrives as if from the bottom of a well.",
       "“Rent? No, no! There’s a cottage with the post. Green door. It’s tied down with cables, but one gets used to that.”",
     )
+    :no_house => Conversation(
+      "Ring Wellington. Where would I live?",
+      "It takes four operators, and then Dr. Halloran is silent at eleven escudos a minute.",
+      "“Ah. We did have a cottage, but it blew away. You would have to take a room in town like the rest of us. I shan’t pretend that it leaves much over.”",
+    )
     :married_men => Conversation(
       "What do the sailors say about government cottages?",
       "Rui asked the mate of a wool ship, and looks as if he wishes he hadn’t.",
@@ -144,6 +164,11 @@ pub fn conversation(reason: Reason) -> Conversation {
       "Wire Wellington. What did the minister put in writing?",
       "The answer comes within the hour. Senhor Lobo stands up to read it.",
       "“MINISTER SIGNED ALL BEFORE LEAVING STOP FUNDS TEN YEARS STOP POST AND HOUSING IN NAME OF MISS M VARELA STOP BRING A COAT”",
+    )
+    :nothing_written => Conversation(
+      "Wire Wellington. What did the minister put in writing?",
+      "The answer comes within the hour. Senhor Lobo takes off his cap to read it.",
+      "“HAVE SEARCHED ALL DRAWERS STOP NOTHING IN WRITING STOP HE SAID IT AT A LUNCH STOP OFFER STANDS WHILE WE DO”",
     )
     :not_good_enough => Conversation(
       "You studied abroad. Would I manage?",
@@ -189,6 +214,11 @@ pub fn conversation(reason: Reason) -> Conversation {
       "Was it my dream, or my mother’s?",
       "Bia pulls their old school atlas from under the short leg of the table.",
       "A pencil line runs from Porto Manso right off the bottom of the page. Beside it, in round letters: MY WAY. SECRET. DO NOT TELL MAMA.",
+    )
+    :mamas_pencil => Conversation(
+      "Was it my dream, or my mother’s?",
+      "Bia pulls their old school atlas from under the short leg of the table. It was secondhand even then.",
+      "A pencil line runs from Porto Manso right off the bottom of the page. Beside it is SOMEDAY, in the hand that labeled all their jam, and a date eleven years before Marta was born.",
     )
   }
 }

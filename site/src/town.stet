@@ -24,12 +24,17 @@ pub table Person | title: Str     | role: Str                 | away: Hour? | ex
 pub fn Person.is_in(self, hour: Hour) -> Bool { @away != hour }
 
 pub table teller(reason: Reason) -> Person {
-  :papa_needs_me or :hands_fine or :papa_covers or :courting or :only_polished => :papa
-  :irene_helps or :lobo_jilted or :high_rent or :mamas_dream          => :irene
-  :tremor or :tablets or :not_good_enough or :minister_gone or :running_away => :doctor
-  :in_love or :nobody_else or :boats_need_me or :married_men or :papa_helped => :rui
-  :engaged or :irene_muddled or :tablets_dear or :good_wage or :atlas => :bia
-  :bia_wrong or :irene_moving or :cottage or :barograph               => :lobo
-  :real_work or :closing or :reprieve or :signed                      => :lobo
-  :see_the_world or :always_wanted                                    => :mama
+  :papa_needs_me or :hands_fine or :papa_covers or :only_polished => :papa
+  :courting or :house_sold                                   => :papa
+  :irene_helps or :lobo_jilted or :high_rent or :mamas_dream => :irene
+  :tremor or :not_good_enough or :minister_gone or :running_away => :doctor
+  :tablets or :nothing_steadies                              => :doctor
+  :in_love or :boats_need_me or :married_men or :papa_helped => :rui
+  :nobody_else or :given_word                                => :rui
+  :engaged or :irene_muddled or :tablets_dear or :good_wage  => :bia
+  :atlas or :mamas_pencil                                    => :bia
+  :bia_wrong or :irene_moving or :barograph or :real_work    => :lobo
+  :closing or :reprieve                                      => :lobo
+  :cottage or :no_house or :signed or :nothing_written       => :lobo
+  :see_the_world or :always_wanted                           => :mama
 }

@@ -37,9 +37,11 @@ spec fn is_held(reason: Reason, asked: [Reason]) -> Bool {
 // A conversation brings a new reason, which is a motive or else answers one that she holds.
 fn is_open(reason: Reason, asked: [Reason]) -> Bool {
   claim result
-    == (not is_held(reason, asked) and if reason.answers is some(it) { is_held(it, asked) })
+    == (reason.is_question()
+      and not is_held(reason, asked)
+      and if reason.answers is some(it) { is_held(it, asked) })
 
-  if first_reasons.has(reason) or asked.has(reason) { return false }
+  if not reason.is_question() or first_reasons.has(reason) or asked.has(reason) { return false }
   answered = reason.answers else return true
   first_reasons.has(answered) or asked.has(answered)
 }

@@ -7,7 +7,10 @@ test "the week begins on Monday morning, evenly balanced" {
 
 test "she can't ask twice, ask someone who's out, or ask what hasn't occurred to her" {
   var played = week_of([:hands_fine])
-  refused = each(Reason.hands_fine, Reason.papa_needs_me, Reason.closing, Reason.tablets)
+  refused = each(
+    Reason.hands_fine, Reason.papa_needs_me, Reason.closing, Reason.tablets,
+    Reason.nothing_steadies,
+  )
   expect not played.ask(refused)
   expect played.asked == [:hands_fine]
 }

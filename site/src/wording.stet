@@ -76,38 +76,44 @@ pub fn sentence(reason: Reason, letter: Letter) -> Str {
 // Other reasons may have fallen or never been heard. So a sentence has to hold by itself, or refer
 // only to one that always stands when it does.
 pub table usual_sentence(reason: Reason) -> Str {
-  :in_love         => "There is a ferryman here called Rui, and I believe I love him."
-  :engaged         => "I am told that Rui, our ferryman, is engaged to be married."
-  :bia_wrong       => "There is a rumor about our ferryman, but it comes from the bakery, where they are never right."
-  :lobo_jilted     => "The postmaster scoffs at all the bakery’s news, but only out of an old spite."
-  :irene_muddled   => "Our postmaster was never jilted. That was his brother."
-  :nobody_else     => "I asked Rui outright, and there is nobody else."
-  :papa_needs_me   => "My father is seventy-four, and he needs me."
-  :irene_helps     => "Our neighbor, Dona Irene, is glad to look in on my father every day."
-  :irene_moving    => "Our neighbor is moving inland, so I cannot lean on her."
-  :courting        => "In fact she is going to marry him, and I was the last to know."
-  :hands_fine      => "My father’s hands can still do what he asks of them."
-  :tremor          => "The doctor says that my father’s tremor will get worse."
-  :tablets         => "There are new tablets that can keep him steady for years."
-  :tablets_dear    => "His medicine costs more than we can find."
-  :boats_need_me   => "Thirty boats put to sea on the word of barometers that I keep honest."
-  :papa_covers     => "My father can look after the fleet’s barometers without me."
-  :good_wage       => "On the wage you offer, I could send money home every month."
-  :high_rent       => "I hear that a room in Wellington would swallow most of what you pay."
-  :cottage         => "With the cottage, there would be no rent to find."
-  :married_men     => "Your cottage, it seems, is kept for married men."
-  :real_work       => "To build instruments, and not only mend them, is the work I was made for."
-  :closing         => "The newspaper says that your observatory is to close."
-  :reprieve        => "You have the minister’s promise that the observatory will stay open."
-  :minister_gone   => "Your minister has resigned, and his promises with him."
-  :signed          => "I have your telegram: ten years, signed, and everything in my own name."
-  :not_good_enough => "I have no diploma, and I do not believe I am equal to the post."
-  :barograph       => "You chose my barograph over forty others, so I may be good enough."
-  :papa_helped     => "I must confess that my father worked on my test piece while I slept."
-  :only_polished   => "Every wheel in it is mine. My father only polished the case."
-  :see_the_world   => "I want to see what is on the other side of all that water."
-  :running_away    => "I buried my mother last winter, and grief would only follow me aboard."
-  :always_wanted   => "I have wanted it since I was six years old."
-  :mamas_dream     => "The longing to travel was my mother’s, and I only inherited it."
-  :atlas           => "There is a school atlas with the route drawn in, and the pencil is mine."
+  :in_love          => "There is a ferryman here called Rui, and I believe I love him."
+  :engaged          => "I am told that Rui, our ferryman, is engaged to be married."
+  :bia_wrong        => "There is a rumor about our ferryman, but it comes from the bakery, where they are never right."
+  :lobo_jilted      => "The postmaster scoffs at all the bakery’s news, but only out of an old spite."
+  :irene_muddled    => "Our postmaster was never jilted. That was his brother."
+  :nobody_else      => "I asked Rui outright, and there is nobody else."
+  :given_word       => "I asked Rui outright, and he has given his word to a girl from the cannery."
+  :papa_needs_me    => "My father is seventy-four, and he needs me."
+  :irene_helps      => "Our neighbor, Dona Irene, is glad to look in on my father every day."
+  :irene_moving     => "Our neighbor is moving inland, so I cannot lean on her."
+  :courting         => "In fact she is going to marry him, and I was the last to know."
+  :house_sold       => "Dona Irene has sold her house, and by spring there will be strangers next door."
+  :hands_fine       => "My father’s hands can still do what he asks of them."
+  :tremor           => "The doctor says that my father’s tremor will get worse."
+  :tablets          => "There are new tablets that can keep him steady for years."
+  :nothing_steadies => "I asked what could be done for my father, and nothing can steady his hands."
+  :tablets_dear     => "His medicine costs more than we can find."
+  :boats_need_me    => "Thirty boats put to sea on the word of barometers that I keep honest."
+  :papa_covers      => "My father can look after the fleet’s barometers without me."
+  :good_wage        => "On the wage you offer, I could send money home every month."
+  :high_rent        => "I hear that a room in Wellington would swallow most of what you pay."
+  :cottage          => "With the cottage, there would be no rent to find."
+  :no_house         => "You told me yourself that no house comes with the post."
+  :married_men      => "Your cottage, it seems, is kept for married men."
+  :real_work        => "To build instruments, and not only mend them, is the work I was made for."
+  :closing          => "The newspaper says that your observatory is to close."
+  :reprieve         => "You have the minister’s promise that the observatory will stay open."
+  :minister_gone    => "Your minister has resigned, and his promises with him."
+  :signed           => "I have your telegram: ten years, signed, and everything in my own name."
+  :nothing_written  => "I have your telegram: the minister put nothing in writing."
+  :not_good_enough  => "I have no diploma, and I do not believe I am equal to the post."
+  :barograph        => "You chose my barograph over forty others, so I may be good enough."
+  :papa_helped      => "I must confess that my father worked on my test piece while I slept."
+  :only_polished    => "Every wheel in it is mine. My father only polished the case."
+  :see_the_world    => "I want to see what is on the other side of all that water."
+  :running_away     => "I buried my mother last winter, and grief would only follow me aboard."
+  :always_wanted    => "I have wanted it since I was six years old."
+  :mamas_dream      => "The longing to travel was my mother’s, and I only inherited it."
+  :atlas            => "There is a school atlas with the route drawn in, and the pencil is mine."
+  :mamas_pencil     => "There is a school atlas with the route drawn in, and my mother drew it before I was born."
 }

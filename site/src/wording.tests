@@ -1,42 +1,48 @@
-import ./reasons { Side }
+import ./reasons { Side, question_of }
 
 // Words that belong to one reason alone. The letter's tests look a reason up by `sentence`, so they
 // wouldn't notice if it had been given the sentence of the reason that it defeats.
 table telltale(reason: Reason) -> Str {
-  :in_love         => "I love him"
-  :engaged         => "is engaged"
-  :bia_wrong       => "never right"
-  :lobo_jilted     => "old spite"
-  :irene_muddled   => "his brother"
-  :nobody_else     => "nobody else"
-  :papa_needs_me   => "he needs me"
-  :irene_helps     => "look in on my father"
-  :irene_moving    => "moving inland"
-  :courting        => "going to marry him"
-  :hands_fine      => "hands can still"
-  :tremor          => "tremor will get worse"
-  :tablets         => "new tablets"
-  :tablets_dear    => "costs more"
-  :boats_need_me   => "Thirty boats"
-  :papa_covers     => "barometers without me"
-  :good_wage       => "send money home"
-  :high_rent       => "a room in Wellington"
-  :cottage         => "no rent"
-  :married_men     => "married men"
-  :real_work       => "the work I was made for"
-  :closing         => "is to close"
-  :reprieve        => "will stay open"
-  :minister_gone   => "has resigned"
-  :signed          => "in my own name"
-  :not_good_enough => "no diploma"
-  :barograph       => "forty others"
-  :papa_helped     => "worked on my test piece"
-  :only_polished   => "only polished"
-  :see_the_world   => "I want to see"
-  :running_away    => "grief"
-  :always_wanted   => "since I was six"
-  :mamas_dream     => "was my mother’s"
-  :atlas           => "the pencil is mine"
+  :in_love          => "I love him"
+  :engaged          => "is engaged"
+  :bia_wrong        => "never right"
+  :lobo_jilted      => "old spite"
+  :irene_muddled    => "his brother"
+  :nobody_else      => "nobody else"
+  :given_word       => "given his word"
+  :papa_needs_me    => "he needs me"
+  :irene_helps      => "look in on my father"
+  :irene_moving     => "moving inland"
+  :courting         => "going to marry him"
+  :house_sold       => "sold her house"
+  :hands_fine       => "hands can still"
+  :tremor           => "tremor will get worse"
+  :tablets          => "new tablets"
+  :nothing_steadies => "nothing can steady"
+  :tablets_dear     => "costs more"
+  :boats_need_me    => "Thirty boats"
+  :papa_covers      => "barometers without me"
+  :good_wage        => "send money home"
+  :high_rent        => "a room in Wellington"
+  :cottage          => "no rent"
+  :no_house         => "no house"
+  :married_men      => "married men"
+  :real_work        => "the work I was made for"
+  :closing          => "is to close"
+  :reprieve         => "will stay open"
+  :minister_gone    => "has resigned"
+  :signed           => "in my own name"
+  :nothing_written  => "nothing in writing"
+  :not_good_enough  => "no diploma"
+  :barograph        => "forty others"
+  :papa_helped      => "worked on my test piece"
+  :only_polished    => "only polished"
+  :see_the_world    => "I want to see"
+  :running_away     => "grief"
+  :always_wanted    => "since I was six"
+  :mamas_dream      => "was my mother’s"
+  :atlas            => "the pencil is mine"
+  :mamas_pencil     => "my mother drew it"
 }
 
 test "each reason is put in its own words, and in no other's" {
@@ -60,7 +66,10 @@ test "a sentence that refers back comes right after the one that it means, whate
   for (meant, referring) in pairs {
     // She can't have asked about a reason without holding the one that it answers.
     between = referring.answers else panic("a motive refers to nothing")
-    letter = write(Mind(others + [meant, between, referring]))
+    held = others + [meant, between, referring]
+
+    // Nor does she ever hold both answers to a question.
+    letter = write(Mind(held.filter(it => it.is_question() or not held.has(question_of(it)))))
     text = plain_text(letter)
     expect text.contains(sentence(referring, letter))
       == text.contains("{sentence(meant, letter)} {sentence(referring, letter)}")
