@@ -163,7 +163,7 @@ pub fn conversation(reason: Reason) -> Conversation {
     :signed => Conversation(
       "Wire Wellington. What did the minister put in writing?",
       "The answer comes within the hour. Senhor Lobo stands up to read it.",
-      "“MINISTER SIGNED ALL BEFORE LEAVING STOP FUNDS TEN YEARS STOP POST AND HOUSING IN NAME OF MISS M VARELA STOP BRING A COAT”",
+      "“MINISTER SIGNED ALL BEFORE LEAVING STOP FUNDS TEN YEARS STOP POST AND WHATEVER GOES WITH IT IN NAME OF MISS M VARELA STOP BRING A COAT”",
     )
     :nothing_written => Conversation(
       "Wire Wellington. What did the minister put in writing?",

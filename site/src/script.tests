@@ -56,3 +56,9 @@ test "each reason has its own conversation and its own card" {
   expect Reason.all.filter(it => conversation(reason).answer.contains(telltales(it).0)) == [reason]
   expect Reason.all.filter(it => reason.label.contains(telltales(it).1)) == [reason]
 }
+
+// The contract may be signed in a town where no house comes with the post.
+test "the telegram promises no housing" {
+  telegram = conversation(:signed).answer
+  expect telegram.contains("WHATEVER GOES WITH IT") and not telegram.contains("HOUS")
+}
