@@ -92,7 +92,7 @@ view Question(reason: Reason) {
 
 pub view Talk(reason: Reason) {
   live talk = conversation(reason)
-  live before = week.mind_after(game.played.asked.filter(it => it != reason))
+  live before = week.mind_after(game.played.heard().filter(it => it != reason))
 
   <section class="scene">
     <Host person={teller(reason)}/>

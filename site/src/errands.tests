@@ -151,9 +151,9 @@ test "a tab that's behind can't repeat a question, wake Papa or add a fifteenth 
 test "a tab that's behind adds its errand to the other's, and doesn't erase it" {
   tab = open_tab("/")
   tab.click("Visit Mama")
-  tab.store(:local, "week", json.encode(week_of([:hands_fine])), is_heard: false)
+  tab.store(:local, "week", json.encode(week_of([:hands_fine], town: [:atlas])), is_heard: false)
   tab.click("What’s out there, Mama?")
-  expect tab.stored(:local, "week") == `{"asked":["hands_fine","see_the_world"]}`
+  expect tab.stored(:local, "week") == `{"asked":["hands_fine","see_the_world"],"town":["atlas"]}`
   expect tab.texts(css(".host h2")) == ["Mama"] and tab.is_visible("12 errands left")
 }
 

@@ -7,7 +7,7 @@ import ./week { Week }
 
 pub type Scene = street | doorstep(Person) | talking(Reason) | replay(heard: List<Reason>)
 
-live saved = storage.slot("week", Week(), on.outside_change: leave())
+live saved = storage.slot("week", Week([]), on.outside_change: leave())
 
 pub var scene = Scene.street
 
@@ -21,7 +21,7 @@ pub live played = @saved.value
 pub live is_save_unreadable = @saved.is_unreadable
 
 // During a replay, the web and the vane show only what has been heard again so far.
-live heard: List<Reason> = if @scene is :replay(so_far) { so_far } else { @played.asked }
+live heard: List<Reason> = if @scene is :replay(so_far) { so_far } else { @played.heard() }
 
 pub live mind = week.mind_after(@heard)
 pub live loose_ends = @played.loose_ends()
@@ -35,19 +35,21 @@ pub fn visit(person: Person) { show(:doorstep(person)) }
 
 pub fn leave() { show(:street) }
 
-pub fn ask(reason: Reason) {
-  if @saved.change(it => it.ask(reason)) { show(:talking(reason)) }
+pub fn ask(question: Reason) {
+  if @saved.change(it => it.ask(question)) and @played.heard().last() is some(answer) {
+    show(:talking(answer))
+  }
 }
 
 pub fn begin_again() {
-  @saved.set(Week())
+  @saved.set(Week([]))
   leave()
 }
 
 pub action shuffle() {
   restart if running
 
-  var order = copy @played.asked
+  var order = @played.heard()
   var chance = random.new(Random.below(1 << 32))
   chance.shuffle(edit order)
   show(:replay([]))

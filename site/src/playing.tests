@@ -3,13 +3,13 @@ import json
 import test_tabs { BrowserTab, css, open_tab }
 import ./reasons { Reason }
 import ./script { conversation }
-import ./town { teller }
+import ./town { Town, teller }
 import ./weeks { week_of }
 
 // Opens the page with these questions already asked.
-pub fn open_after(asked: [Reason]) -> BrowserTab {
+pub fn open_after(asked: [Reason], town: Town = []) -> BrowserTab {
   tab = open_tab("/")
-  tab.store(:local, "week", json.encode(week_of(asked)))
+  tab.store(:local, "week", json.encode(week_of(asked, town: town)))
   tab.reload()
   tab
 }

@@ -36,7 +36,7 @@ view Chart(heard: [Reason]) {
       <rect class="stay" x="-10" width="356" height="96"/>
       <text y="-80">"go"</text>
       <text y="88">"stay"</text>
-      <polyline class="lived" points={course(game.played.asked)}/>
+      <polyline class="lived" points={course(game.played.heard())}/>
       <polyline class="shuffled" points={course(heard)}/>
     </svg>
     <figcaption>

@@ -1,5 +1,5 @@
-// Whom Marta can visit, when they're to be found, and what each of them knows.
-import ./reasons { Reason }
+// Whom Marta can visit, when they're to be found, what each of them knows, and how towns differ.
+import ./reasons { Reason, question_of, second_answer }
 
 pub table Day | title: Str {
   monday      | "Monday"
@@ -37,4 +37,17 @@ pub table teller(reason: Reason) -> Person {
   :closing or :reprieve                                      => :lobo
   :cottage or :no_house or :signed or :nothing_written       => :lobo
   :see_the_world or :always_wanted                           => :mama
+}
+
+const uncertain: List<Reason> = [:nobody_else, :courting, :tablets, :cottage, :signed, :atlas]
+
+// A town is given by the questions that get their second answer there. They're kept in one order,
+// so that a town can't be written in two ways.
+pub type Town = List<Reason> where it.size <= 3 and it == uncertain.filter(one => it.has(one))
+
+pub fn answer_in(town: Town, question: Reason) -> Reason {
+  claim question_of(result) == question_of(question)
+  claim (result != question) == town.has(question)
+
+  if town.has(question) and second_answer(question) is some(second) { second } else { question }
 }

@@ -3,7 +3,7 @@ import json { Json }
 import ./fairness { is_all_in_doubt, is_unresolved }
 import ./mind { Mind }
 import ./reasons { Reason, objections }
-import ./town { Day, Hour, Person, teller }
+import ./town { Day, Hour, Person, Town, answer_in, teller }
 
 pub const errands_a_day = 3
 
@@ -16,34 +16,45 @@ pub fn day_of(errand: Int) -> Day { Day.all[errand / errands_a_day] }
 
 pub fn hour_of(errand: Int) -> Hour { Hour.all[errand % errands_a_day] }
 
-// A question goes by the name of the reason that it brings out.
-pub type Week { pub readonly asked: List<Reason> }
+// The town is private, so the page can learn of it only through the answers that she has heard. An
+// older save has none, and so gets the town with no second answers.
+pub type Week { pub readonly asked: List<Reason>, town: Town = [] }
   claim @asked.size <= errands
-  claim every at, reason in @asked { is_open(reason, @asked[..at]) }
+  claim every at, question in @asked { is_open(question, @asked[..at], @town) }
 
 pub Week is Json
 
-pub fn Week.new() -> Week {
-  claim result.asked.is_empty()
+pub fn Week.new(town: Town) -> Week {
+  claim result.asked.is_empty() and result.town == town
 
-  Week { asked: [] }
+  Week { asked: [], town }
 }
 
-// She begins with two reasons, and forgets none that she hears.
-spec fn is_held(reason: Reason, asked: [Reason]) -> Bool {
-  reason == :papa_needs_me or reason == :real_work or asked.has(reason)
-}
-
-// A conversation brings a new reason, which is a motive or else answers one that she holds.
-fn is_open(reason: Reason, asked: [Reason]) -> Bool {
+// She begins with two reasons, and forgets no answer that she's given.
+fn is_held(reason: Reason, asked: [Reason], town: Town) -> Bool {
   claim result
-    == (reason.is_question()
-      and not is_held(reason, asked)
-      and if reason.answers is some(it) { is_held(it, asked) })
+    == (reason == :papa_needs_me
+      or reason == :real_work
+      or any it in asked { answer_in(town, it) == reason })
 
-  if not reason.is_question() or first_reasons.has(reason) or asked.has(reason) { return false }
-  answered = reason.answers else return true
-  first_reasons.has(answered) or asked.has(answered)
+  first_reasons.has(reason) or asked.any(it => answer_in(town, it) == reason)
+}
+
+// A question is new to her, and is about a motive or else tests a reason that she holds.
+fn is_open(question: Reason, asked: [Reason], town: Town) -> Bool {
+  claim result
+    == (question.is_question()
+      and question != :papa_needs_me
+      and question != :real_work
+      and not asked.has(question)
+      and if question.answers is some(it) { is_held(it, asked, town) })
+
+  if not question.is_question() or first_reasons.has(question) or asked.has(question) {
+    return false
+  }
+
+  tested = question.answers else return true
+  is_held(tested, asked, town)
 }
 
 pub fn Week.day(self) -> Day { day_of(@asked.size) }
@@ -56,33 +67,46 @@ pub fn Week.is_over(self) -> Bool {
   @asked.size == errands
 }
 
-pub fn Week.mind(self) -> Mind { mind_after(@asked) }
+// The answers that she got, in the order of her questions.
+pub fn Week.heard(self) -> List<Reason> {
+  claim result.size == @asked.size
+  claim every at, question in @asked { result[at] == answer_in(@town, question) }
 
-pub fn mind_after(asked: [Reason]) -> Mind {
-  claim every reason: Reason { result.verdict.has(reason) == is_held(reason, asked) }
+  @asked.map(it => answer_in(@town, it))
+}
+
+pub fn Week.mind(self) -> Mind { mind_after(@heard()) }
+
+pub fn mind_after(heard: [Reason]) -> Mind {
+  claim every reason: Reason {
+    result.verdict.has(reason)
+      == (reason == :papa_needs_me or reason == :real_work or heard.has(reason))
+  }
+
   claim every circle: List<Reason> {
     if is_unresolved(circle, result.verdict, objections) { is_all_in_doubt(circle, result.verdict) }
   }
 
-  Mind(first_reasons + asked)
+  Mind(first_reasons + heard)
 }
 
 pub fn Week.can_ask(self, reason: Reason) -> Bool {
   // She can ask whoever is in, and goes after someone who's out only when that's all that's left.
-  spec is_anyone_in = any it: Reason { is_open(it, @asked) and teller(it).away != @hour() }
+  spec is_anyone_in = any it: Reason { is_open(it, @asked, @town) and teller(it).away != @hour() }
   claim result
     == (@asked.size < 14
-      and is_open(reason, @asked)
+      and is_open(reason, @asked, @town)
       and (teller(reason).away != @hour() or not is_anyone_in))
 
-  not @is_over() and is_open(reason, @asked) and @can_find(teller(reason))
+  not @is_over() and is_open(reason, @asked, @town) and @can_find(teller(reason))
 }
 
 // If nobody who's in has anything to tell her, she goes looking for the others. Without that, a
 // few weeks would reach an hour with nothing to ask, and could never end.
 pub fn Week.can_find(self, person: Person) -> Bool {
   hour = @hour()
-  person.is_in(hour) or not Reason.all.any(it => is_open(it, @asked) and teller(it).is_in(hour))
+  person.is_in(hour)
+    or not Reason.all.any(it => is_open(it, @asked, @town) and teller(it).is_in(hour))
 }
 
 pub fn Week.questions_for(self, person: Person) -> List<Reason> {
@@ -94,14 +118,17 @@ pub fn Week.questions_for(self, person: Person) -> List<Reason> {
 
 // The questions that have occurred to her, whether or not anyone is in to answer them.
 pub fn Week.loose_ends(self) -> List<Reason> {
-  claim every it: Reason { result.has(it) == (@asked.size < 14 and is_open(it, @asked)) }
+  claim every it: Reason {
+    result.has(it) == (@asked.size < 14 and is_open(it, @asked, @town))
+  }
 
-  Reason.all.filter(it => not @is_over() and is_open(it, @asked))
+  Reason.all.filter(it => not @is_over() and is_open(it, @asked, @town))
 }
 
 pub fn Week.ask(edit self, reason: Reason) -> Bool {
   claim result == old @can_ask(reason)
   claim if result { @asked == old @asked + [reason] } else { identical(self, old self) }
+  claim @town == old @town
 
   if not @can_ask(reason) { return false }
   @asked.push(reason)
@@ -112,23 +139,31 @@ pub fn Week.ask(edit self, reason: Reason) -> Bool {
 pub proof fn never_stuck(week: Week) {
   claim week.is_over() or any reason: Reason { week.can_ask(reason) }
 
-  // There are more reasons than a week has time for.
-  unheard = Reason.all.first_where(it => not is_held(it, week.asked)) else {
-    pigeonhole(Reason.all, it => it, first_reasons + week.asked)
+  // There are more questions than a week has time for, even without the two that may never open.
+  unasked = always_reachable.first_where(it => not week.asked.has(it)) else {
+    pigeonhole(always_reachable, it => it, week.asked)
     return
   }
 
-  leads_to_a_question(unheard, week.asked)
+  leads_to_a_question(unasked, week.asked, week.town)
 }
 
-// Going up the web from a reason that she hasn't heard, one comes to a question that's open.
-proof fn leads_to_a_question(unheard: Reason, asked: [Reason]) {
-  require not is_held(unheard, asked)
-  decreases Int(unheard)
+const always_reachable: List<Reason> = Reason.all.filter(it => is_always_reachable(it))
 
-  claim any reason: Reason { is_open(reason, asked) }
+fn is_always_reachable(reason: Reason) -> Bool {
+  reason.is_question()
+    and not first_reasons.has(reason)
+    and reason is not :tablets_dear | :married_men
+}
 
-  if unheard.answers is some(above) and not is_held(above, asked) {
-    leads_to_a_question(above, asked)
+// Going up the web from a question that she hasn't asked, one comes to one that's open.
+proof fn leads_to_a_question(unasked: Reason, asked: [Reason], town: Town) {
+  require is_always_reachable(unasked) and not asked.has(unasked)
+  decreases Int(unasked)
+
+  claim any question: Reason { is_open(question, asked, town) }
+
+  if unasked.answers is some(above) and not is_held(above, asked, town) {
+    leads_to_a_question(above, asked, town)
   }
 }

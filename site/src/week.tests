@@ -1,7 +1,7 @@
-import ./weeks { leaving, week_from, week_of }
+import ./weeks { asking_for_help, leaving, town_from, week_from, week_of }
 
 test "the week begins on Monday morning, evenly balanced" {
-  start = Week()
+  start = Week([])
   expect (start.day(), start.hour(), start.mind().lean()) == (:monday, :morning, 0)
 }
 
@@ -15,8 +15,8 @@ test "she can't ask twice, ask someone who's out, or ask what hasn't occurred to
   expect played.asked == [:hands_fine]
 }
 
-test "every week reaches Friday evening, and then the questions stop" (picks: [u8; 14]) {
-  played = week_from(picks)
+test "every week reaches Friday evening, and then the questions stop" (picks: [u8; 14], bits: u8) {
+  played = week_from(picks, town: town_from(bits))
   expect played.is_over() and (played.day(), played.hour()) == (:friday, :evening)
   expect played.loose_ends().is_empty() and not Reason.all.any(it => played.can_ask(it))
 }
@@ -39,4 +39,36 @@ test "a saved week is refused if it repeats a reason, or answers one that isn't 
 test "a saved week is refused if it has a fifteenth conversation" {
   expect json.try_decode<Week>("\{\"asked\":{json.encode(leaving)}}") is not none
   expect json.try_decode<Week>("\{\"asked\":{json.encode(leaving + [:hands_fine])}}") is none
+}
+
+test "a second answer takes the usual one's place, and what would have followed never opens" {
+  played = week_of(asking_for_help, town: [:tablets, :cottage])
+  expect played.heard()
+    == [:hands_fine, :tremor, :see_the_world, :nothing_steadies, :good_wage, :high_rent, :no_house]
+  elsewhere = week_of(asking_for_help, town: [:atlas])
+  expect elsewhere.heard() == asking_for_help
+  expect elsewhere.loose_ends().filter(it => not played.loose_ends().has(it))
+    == [:tablets_dear, :married_men]
+  expect played.loose_ends().all(it => elsewhere.loose_ends().has(it))
+}
+
+test "a week is saved with its questions and its town" (picks: [u8; 14], bits: u8) {
+  played = week_from(picks, town: town_from(bits))
+  expect json.try_decode<Week>(json.encode(played)) == played
+}
+
+test "an older save opens in the town with no second answers" {
+  expect json.try_decode<Week>("\{\"asked\":{json.encode(leaving)}}") == week_of(leaving, town: [])
+}
+
+test "a saved week is refused if its town isn't one, or if it asks an answer" {
+  expect json.try_decode<Week>(`{"asked":[],"town":["courting","signed","atlas"]}`) is not none
+  text = each(
+    `{"asked":[],"town":["courting","tablets","signed","atlas"]}`,
+    `{"asked":[],"town":["atlas","atlas"]}`,
+    `{"asked":[],"town":["tremor"]}`,
+    `{"asked":[],"town":["house_sold"]}`,
+    `{"asked":["good_wage","hands_fine","no_house"],"town":["cottage"]}`,
+  )
+  expect json.try_decode<Week>(text) is none
 }

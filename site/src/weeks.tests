@@ -1,16 +1,17 @@
 // Weeks for the tests to share.
 import ./reasons { Reason }
+import ./town { Town }
 import ./week { Week }
 
-pub fn week_of(asked: [Reason]) -> Week {
-  var played = Week()
+pub fn week_of(asked: [Reason], town: Town = []) -> Week {
+  var played = Week(town)
   for reason in asked { expect played.ask(reason) }
   played
 }
 
 // Plays a whole week. Each number picks one of the questions that can be asked in its hour.
-pub fn week_from(picks: [u8; 14]) -> Week {
-  var played = Week()
+pub fn week_from(picks: [u8; 14], town: Town = []) -> Week {
+  var played = Week(town)
   for pick in picks {
     choices = Reason.all.filter(it => played.can_ask(it))
     expect not choices.is_empty()
@@ -18,6 +19,17 @@ pub fn week_from(picks: [u8; 14]) -> Week {
   }
 
   played
+}
+
+// Each of a number's six low bits gives a question its second answer, up to the three that a town has room for.
+pub fn town_from(bits: u8) -> Town {
+  six: List<Reason> = [:nobody_else, :courting, :tablets, :cottage, :signed, :atlas]
+  var chosen = List<Reason>()
+  for at, question in six {
+    if (bits >> at) & 1 == 1 and chosen.size < 3 { chosen.push(question) }
+  }
+
+  chosen
 }
 
 // This ends 2 to 1 for going. Her father is provided for, and the work and the wage are in doubt.
@@ -60,4 +72,31 @@ pub const wage_taken: List<Reason> = [
 pub const price_unheard: List<Reason> = [
   :not_good_enough, :in_love, :boats_need_me, :see_the_world, :engaged, :hands_fine, :tremor,
   :nobody_else, :papa_covers, :closing, :running_away, :bia_wrong, :tablets, :always_wanted,
+]
+
+// The last question here may get a second answer.
+pub const asking_rui: List<Reason> = [
+  :see_the_world, :in_love, :boats_need_me, :engaged, :good_wage, :bia_wrong, :hands_fine, :nobody_else,
+]
+
+// Two of these may, and then two others never open.
+pub const asking_for_help: List<Reason> = [
+  :hands_fine, :tremor, :see_the_world, :tablets, :good_wage, :high_rent, :cottage,
+]
+
+// The first six leave four reasons in doubt, and either answer to the last settles them.
+pub const asking_whose_dream: List<Reason> = [
+  :see_the_world, :running_away, :always_wanted, :hands_fine, :mamas_dream, :boats_need_me, :atlas,
+]
+
+// In the town [:courting, :signed] this ends 2 to 1 for going, though she should have stayed.
+pub const going_wrongly: List<Reason> = [
+  :hands_fine, :tremor, :closing, :reprieve, :tablets, :see_the_world, :running_away, :always_wanted,
+  :mamas_dream, :atlas, :irene_helps, :irene_moving, :courting, :boats_need_me,
+]
+
+// In the town [:nobody_else, :cottage, :signed] this ends 2 to 1 for going, and rightly.
+pub const going_rightly: List<Reason> = [
+  :closing, :boats_need_me, :reprieve, :minister_gone, :see_the_world, :signed, :running_away,
+  :always_wanted, :mamas_dream, :atlas, :in_love, :irene_helps, :engaged, :nobody_else,
 ]

@@ -1,0 +1,115 @@
+import json
+import test_tabs { BrowserTab, css, wait }
+import ./playing { ask_about, open_after, signs }
+import ./weeks {
+  asking_for_help, asking_rui, asking_whose_dream, going_rightly, going_wrongly, week_of,
+}
+
+with test_tabs
+
+fn cards(tab: BrowserTab, status: Str) -> List<Text> { tab.texts(css(".{status} > .label")) }
+
+test "Rui may have given his word, which rescues the rumor and defeats her love" {
+  tab = open_after(asking_rui[..7], town: [:nobody_else])
+  expect signs(tab) == ["stay 3", "go 6"]
+  ask_about(tab, :nobody_else)
+  expect tab.texts(css("#scene, .asked")) == ["Rui", "“Rui, are you engaged?”"]
+  expect tab.has_text(css(".scene"), "I’ve given my word.")
+  expect tab.texts(css(".outcome li")).map(it => it.lower_ascii()) == [
+    "new rui has given his word",
+    "defeated bia’s gossip is never right",
+    "rescued they say rui is engaged",
+    "defeated i may be in love with rui",
+  ]
+  expect tab.texts(css(".lit.standing .label")) == ["Rui has given his word"]
+  expect signs(tab) == ["stay 1", "go 6"] and not tab.has_text(css("body"), "nobody else")
+}
+
+test "in another town, the same question finds that there's nobody else" {
+  tab = open_after(asking_rui[..7], town: [:atlas])
+  ask_about(tab, :nobody_else)
+  expect tab.texts(css(".outcome li")).map(it => it.lower_ascii()) == ["new there is nobody else"]
+  expect signs(tab) == ["stay 3", "go 6"] and not tab.has_text(css("body"), "given his word")
+}
+
+test "the price of the tablets and the rule on cottages can be asked only after the usual answers" {
+  is_usual = each(false, true)
+  tab = open_after(
+    asking_for_help[..6],
+    town: if is_usual { [:atlas] } else { [:tablets, :cottage] },
+  )
+  ask_about(tab, :cottage)
+  tab.click("Walk on")
+  for _ in 0..2 {
+    expect signs(tab) == if is_usual { ["stay 0", "go 6"] } else { ["stay 3", "go 5"] }
+    for label in [
+      "The tremor will get worse",
+      "Nothing can steady his hands",
+      "Rent would eat the wage",
+      "No house comes with the post",
+    ] {
+      expect cards(tab, "standing").has(label) != is_usual
+    }
+
+    for (door, question) in [
+      ("Visit Bia", "Help me work out what the tablets would cost."),
+      ("Visit Rui", "What do the sailors say about government cottages?"),
+    ] {
+      expect (tab.count(css(".knot[data-tip*='{question}']")) == 1) == is_usual
+      if tab.is_enabled(door) {
+        tab.click(door)
+        expect tab.is_visible(question) == is_usual
+        tab.click("Visit someone else")
+      } else {
+        expect not is_usual
+      }
+    }
+
+    tab.reload()
+  }
+}
+
+test "a save that asks the price of the tablets is unreadable in a town that has none" {
+  whole = json.encode(week_of(asking_for_help + [:tablets_dear], town: [:atlas]))
+  (town, is_lost) = each((`"atlas"`, false), (`"tablets","cottage"`, true))
+  tab = open_after([])
+  tab.store(:local, "week", whole.replace(`"atlas"`, town))
+  tab.reload()
+  expect tab.is_visible("The saved week couldn’t be read, so this is a new one.") == is_lost
+  expect tab.is_visible(if is_lost { "14 errands left" } else { "6 errands left" })
+}
+
+test "either answer about the atlas settles her doubts, one way or the other" {
+  is_mamas = each(true, false)
+  tab = open_after(asking_whose_dream[..6], town: if is_mamas { [:atlas] } else { [:signed] })
+  expect cards(tab, "in_doubt").size == 4 and signs(tab) == ["stay 1", "go 3"]
+  ask_about(tab, :atlas)
+  expect cards(tab, "in_doubt").is_empty()
+  expect tab.is_visible("It was Mama’s dream, not mine: standing") == is_mamas
+  expect tab.is_visible("I’m just running from grief: standing") == is_mamas
+  expect tab.is_visible("I want to see the world: {if is_mamas { "defeated" } else { "standing" }}")
+  expect signs(tab) == ["stay 1", if is_mamas { "go 3" } else { "go 5" }]
+}
+
+test "her letter has the answer that she got, and not the usual one" {
+  tab = open_after(going_wrongly, town: [:courting, :signed])
+  expect tab.has_text(css(".letter"), "I accept") and signs(tab) == ["stay 1", "go 2"]
+  expect tab.has_text(css(".letter"), "Dona Irene has sold her house")
+  expect not tab.has_text(css(".letter"), "marry")
+}
+
+test "the shuffle replays the answers that she really got" {
+  tab = open_after(going_rightly, town: [:nobody_else, :cottage, :signed])
+  tab.set_frame_rate(2)
+  expect tab.has_text(css(".letter"), "for as long as it lasts")
+    and signs(tab) == ["stay 1", "go 2"]
+  web = (cards(tab, "standing"), cards(tab, "defeated"), cards(tab, "in_doubt"))
+  expect web.0.has("Rui has given his word") and web.0.has("Nothing was put in writing")
+  tab.click("Shuffle the week")
+
+  // The usual answers would have ended this line at a lean of 2.
+  expect (tab.attribute(css("polyline.lived"), "points") else "").ends_with(" 336,-14")
+  wait(11s)
+  expect (cards(tab, "standing"), cards(tab, "defeated"), cards(tab, "in_doubt")) == web
+  expect tab.texts(css(".progress")) == ["Stay 1, go 2. She would go, just the same."]
+}
