@@ -93,6 +93,9 @@ pub fn tether(motive: Reason) -> Thread {
 pub fn thread(from: Reason, to: Reason) -> Thread {
   (source, target) = (place(from), place(to))
   rows_down = row(to) - row(from)
+
+  // Another arrow already comes to the middle of the card on Bia's gossip.
+  if to == :bia_wrong and rows_down == 0 { return slung_below(source, target.moved(48.0, 0.0)) }
   if rows_down == 0 { return slung_below(source, target) }
   if gap_for(from) is some(gap) { return past_a_card(source, target, hub.x + from_middle(gap)) }
   if rows_down > 1 { return down_the_gap(source, target) }

@@ -49,3 +49,11 @@ test "a thread runs from its objection to its target, and passes behind no card"
     }
   }
 }
+
+test "no two arrows that she could see together come to a card at the same point" {
+  for one in objections {
+    for other in objections.filter(it => it.to == one.to and beside(one.from).has(it.from)) {
+      expect (thread(one.from, one.to).end.x - thread(other.from, other.to).end.x).abs() > 10.0
+    }
+  }
+}
