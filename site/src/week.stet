@@ -21,6 +21,7 @@ pub fn hour_of(errand: Int) -> Hour { Hour.all[errand % errands_a_day] }
 pub type Week { pub readonly asked: List<Reason>, town: Town = [] }
   claim @asked.size <= errands
   claim every at, question in @asked { is_open(question, @asked[..at], @town) }
+  claim every at, question in @asked { is_to_be_found(teller(question), @asked[..at], @town) }
 
 pub Week is Json
 
@@ -101,12 +102,14 @@ pub fn Week.can_ask(self, reason: Reason) -> Bool {
   not @is_over() and is_open(reason, @asked, @town) and @can_find(teller(reason))
 }
 
+pub fn Week.can_find(self, person: Person) -> Bool { is_to_be_found(person, @asked, @town) }
+
 // If nobody who's in has anything to tell her, she goes looking for the others. Without that, a
 // few weeks would reach an hour with nothing to ask, and could never end.
-pub fn Week.can_find(self, person: Person) -> Bool {
-  hour = @hour()
+fn is_to_be_found(person: Person, asked: [Reason], town: Town) -> Bool {
+  hour = hour_of(asked.size)
   person.is_in(hour)
-    or not Reason.all.any(it => is_open(it, @asked, @town) and teller(it).is_in(hour))
+    or not Reason.all.any(it => is_open(it, asked, town) and teller(it).is_in(hour))
 }
 
 pub fn Week.questions_for(self, person: Person) -> List<Reason> {

@@ -28,6 +28,9 @@ test "when nobody who's in has anything to say, she finds those who are out" {
   ])
   expect played.hour() == :evening
   expect played.questions_for(:bia) == [:engaged, :good_wage]
+
+  found = week_of(played.asked + [:engaged])
+  expect json.try_decode<Week>(json.encode(found)) == found
 }
 
 test "a saved week is refused if it repeats a reason, or answers one that isn't held" {
@@ -57,8 +60,12 @@ test "a week is saved with its questions and its town" (picks: [u8; 14], bits: u
   expect json.try_decode<Week>(json.encode(played)) == played
 }
 
-test "an older save opens in the town with no second answers" {
-  expect json.try_decode<Week>("\{\"asked\":{json.encode(leaving)}}") == week_of(leaving, town: [])
+test "any older save opens, in the town with no second answers" (picks: [u8; 14]) {
+  whole = week_from(picks, town: []).asked
+  for count in 0..=14 {
+    older = "\{\"asked\":{json.encode<List<Reason>>(whole[..count])}}"
+    expect json.try_decode<Week>(older) == week_of(whole[..count], town: [])
+  }
 }
 
 test "a saved week is refused if its town isn't one, or if it asks an answer" {
@@ -71,4 +78,9 @@ test "a saved week is refused if its town isn't one, or if it asks an answer" {
     `{"asked":["good_wage","hands_fine","no_house"],"town":["cottage"]}`,
   )
   expect json.try_decode<Week>(text) is none
+}
+
+test "a saved week is refused if she asked someone who was out" {
+  expect json.try_decode<Week>(`{"asked":["hands_fine","irene_helps"]}`) is not none
+  expect json.try_decode<Week>(`{"asked":["irene_helps","hands_fine"]}`) is none
 }
