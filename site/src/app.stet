@@ -11,9 +11,10 @@ import ./menu { Menu }
 import ./replay { Replay }
 import ./sky { Sky }
 
-// A week is forgotten only if the player agrees to it. Otherwise it changes only by a question.
+// A week is forgotten only if the player agrees to it. Otherwise it changes only by a question,
+// though a first week is saved before she has asked one.
 claim before game.begin_again() { dialog.confirm returned true }
-claim never uses Storage.set except [game.ask, game.begin_again]
+claim never uses Storage.set except [game.keep_town, game.ask, game.begin_again]
 
 view Page() {
   <main class="game light">

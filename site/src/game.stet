@@ -2,12 +2,17 @@
 import random
 import storage
 import ./reasons { Reason }
-import ./town { Person }
+import ./town { Person, draw, lots }
 import ./week { Week }
 
 pub type Scene = street | doorstep(Person) | talking(Reason) | replay(heard: List<Reason>)
 
-live saved = storage.slot("week", Week([]), on.outside_change: leave())
+// This is her town unless a saved week has another.
+var first_town = draw(Random.below(lots))
+
+live saved = storage.slot("week", Week(@first_town), on.outside_change: leave())
+
+task open_week { keep_town() }
 
 pub var scene = Scene.street
 
@@ -31,6 +36,14 @@ pub live lit: Reason? = if @scene is :talking(reason) { reason } else { @pointed
 // The clock doesn't move on until she has left the conversation.
 pub live errand = @played.asked.size - if @scene is :talking(_) { 1 } else { 0 }
 
+// A first week is saved at once, so that a reload or a second tab finds its town. A save that can't
+// be read is left until she asks something, and until then the page goes on saying that it's lost.
+pub fn keep_town() {
+  if @saved.found is none and not @saved.is_unreadable {
+    @saved.change(_ => {})
+  }
+}
+
 pub fn visit(person: Person) { show(:doorstep(person)) }
 
 pub fn leave() { show(:street) }
@@ -42,7 +55,8 @@ pub fn ask(question: Reason) {
 }
 
 pub fn begin_again() {
-  @saved.set(Week([]))
+  lot = Random.below(lots)
+  @saved.change(it => it.begin_elsewhere(lot))
   leave()
 }
 

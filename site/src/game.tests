@@ -1,6 +1,6 @@
 import json
-import test_tabs { BrowserTab, css, wait }
-import ./playing { ask_about, open_after, signs }
+import test_tabs { BrowserTab, css, open_tab, wait }
+import ./playing { ask_about, open_after, saved_town, signs }
 import ./weeks {
   asking_for_help, asking_rui, asking_whose_dream, going_rightly, going_wrongly, week_of,
 }
@@ -112,4 +112,40 @@ test "the shuffle replays the answers that she really got" {
   wait(11s)
   expect (cards(tab, "standing"), cards(tab, "defeated"), cards(tab, "in_doubt")) == web
   expect tab.texts(css(".progress")) == ["Stay 1, go 2. She would go, just the same."]
+}
+
+test "a town is drawn before her first errand, and no reload, second tab or errand changes it" {
+  tab = open_tab("/")
+  town = saved_town(tab)
+  expect 1 <= town.size <= 3
+  tab.reload()
+  other = open_tab("/")
+  expect saved_town(other) == town
+  ask_about(other, :hands_fine)
+  ask_about(tab, :good_wage)
+  expect saved_town(tab) == town and tab.is_visible("12 errands left")
+}
+
+test "different players get different towns" {
+  towns = List.filled_by(6, player => saved_town(open_tab("/", browser: "player{player}")))
+  expect Set.of(towns).size >= 4
+}
+
+test "the week that replaces an unreadable one has a town that was drawn" {
+  tab = open_tab("/")
+  tab.store(:local, "week", "nonsense")
+  tab.reload()
+  expect tab.stored(:local, "week") == "nonsense"
+  ask_about(tab, :hands_fine)
+  expect 1 <= saved_town(tab).size <= 3
+}
+
+test "an older save is left as it is, and stays in the town with no second answers" {
+  tab = open_tab("/")
+  older = each(`{"asked":[]}`, `{"asked":["hands_fine"]}`)
+  tab.store(:local, "week", older)
+  tab.reload()
+  expect tab.stored(:local, "week") == older
+  ask_about(tab, :good_wage)
+  expect saved_town(tab).is_empty()
 }

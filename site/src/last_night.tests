@@ -1,4 +1,4 @@
-import test_tabs { BrowserTab, css, open_tab }
+import test_tabs { BrowserTab, css }
 import ./argument { Status }
 import ./playing { ask_about, listed, open_after, signs }
 import ./reasons { objections }
@@ -10,7 +10,7 @@ import ./weeks {
 with test_tabs
 
 test "a whole week, played by hand, ends in a letter made of what stands" {
-  tab = open_tab("/")
+  tab = open_after([])
   for reason in leaving {
     expect tab.count(css(".letter")) == 0
     ask_about(tab, reason)

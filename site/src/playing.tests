@@ -14,6 +14,12 @@ pub fn open_after(asked: [Reason], town: Town = []) -> BrowserTab {
   tab
 }
 
+// The town in the save, as its JSON has it.
+pub fn saved_town(tab: BrowserTab) -> List<Reason> {
+  text = tab.stored(:local, "week") else panic("nothing is saved")
+  json.parse(text).at("town").decode<List<Reason>>()
+}
+
 // Visits whoever knows this reason, asks about it, and stays to hear the answer.
 pub fn ask_about(tab: BrowserTab, reason: Reason) {
   tab.click("Visit {teller(reason).title}")

@@ -51,3 +51,24 @@ pub fn answer_in(town: Town, question: Reason) -> Reason {
 
   if town.has(question) and second_answer(question) is some(second) { second } else { question }
 }
+
+// The towns that can be drawn, which are all those that have a second answer.
+const towns: List<Town> = list_towns()
+
+fn list_towns() -> List<Town> {
+  var choices: List<List<Reason>> = [[]]
+  for question in uncertain { choices += choices.map(it => it + [question]) }
+
+  choices.filter(it => not it.is_empty()).filter_map(it => Town.of(it))
+}
+
+// A draw is among 41 towns, or 40 if it has to leave one out, and this is even for both.
+pub const lots = 41 * 40
+
+// Draws any town but the last. For a first week, that's the one with no second answers.
+pub fn draw(lot: Size, last: Town = []) -> Town {
+  claim result != last and 1 <= result.size <= 3
+
+  others = towns.filter(it => it != last)
+  others[lot % others.size]
+}

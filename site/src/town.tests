@@ -1,4 +1,5 @@
 import ./reasons { question_of }
+import ./weeks { town_from }
 
 fn out_in(hour: Hour) -> List<Person> { Person.all.filter(it => not it.is_in(hour)) }
 
@@ -23,4 +24,17 @@ test told_by {
 
 test "both answers to a question come from the same person" {
   expect Reason.all.all(it => teller(it) == teller(question_of(it)))
+}
+
+test "a draw is even among the 41 towns with one to three second answers, leaving out the last" {
+  every_town = Set.of(List.filled_by(64, bits => town_from(u8(bits))))
+  expect every_town.size == 42
+  for last in every_town {
+    var times = Map<Town, Int>()
+    for lot in 0..lots { times.get_or_insert(draw(lot, last: last), 0) += 1 }
+
+    (choices, share) = if last.is_empty() { (41, 40) } else { (40, 41) }
+    expect times.size == choices and not times.has(last) and not times.has([])
+    expect times.all((_, count) => count == share)
+  }
 }

@@ -3,7 +3,7 @@ import json { Json }
 import ./fairness { is_all_in_doubt, is_unresolved }
 import ./mind { Mind }
 import ./reasons { Reason, objections }
-import ./town { Day, Hour, Person, Town, answer_in, teller }
+import ./town { Day, Hour, Person, Town, answer_in, draw, teller }
 
 pub const errands_a_day = 3
 
@@ -136,6 +136,12 @@ pub fn Week.ask(edit self, reason: Reason) -> Bool {
   if not @can_ask(reason) { return false }
   @asked.push(reason)
   true
+}
+
+pub fn Week.begin_elsewhere(edit self, lot: Size) {
+  claim @asked.is_empty() and @town != old @town and not @town.is_empty()
+
+  self = Week(draw(lot, last: @town))
 }
 
 // She's never left with nothing to ask, so every week reaches its letter.
