@@ -101,7 +101,7 @@ test "whatever is saved, the player gets that week or else is told, until the ne
   expect tab.is_visible("{left} errands left") and tab.is_visible(apology) == is_lost
   ask_about(tab, :see_the_world)
   tab.click("Back to Monday")
-  tab.click("Begin again")
+  tab.click("A new town")
   expect not tab.is_visible(apology)
 }
 
@@ -161,7 +161,7 @@ test "a conversation ends if another tab goes back to Monday" {
   (tab, other) = (open_tab("/"), open_tab("/"))
   ask_about(tab, :hands_fine)
   other.click("Back to Monday")
-  other.click("Begin again")
+  other.click("A new town")
   expect tab.texts(css(".calendar p > *")) == ["Monday morning", "14 errands left"]
   expect tab.is_visible("Whom should she visit?")
 }

@@ -3,7 +3,7 @@ import random
 import storage
 import ./reasons { Reason }
 import ./town { Person, draw, lots }
-import ./week { Week }
+import ./week { Beginning, Week }
 
 pub type Scene = street | doorstep(Person) | talking(Reason) | replay(heard: List<Reason>)
 
@@ -54,9 +54,9 @@ pub fn ask(question: Reason) {
   }
 }
 
-pub fn begin_again() {
+pub fn begin_again(beginning: Beginning) {
   lot = Random.below(lots)
-  @saved.change(it => it.begin_elsewhere(lot))
+  @saved.change(it => it.begin_again(beginning, lot))
   leave()
 }
 

@@ -2,6 +2,11 @@
 import icons { Icon }
 import widgets/dialog
 import ./game
+import ./week { Beginning }
+
+type Offer = closed | open | accepted(Beginning)
+
+var offer = Offer.closed
 
 pub view Menu() {
   var is_explaining = false
@@ -17,21 +22,34 @@ pub view Menu() {
     }
   </footer>
   if @is_explaining { <Rules on.close={@is_explaining = false}/> }
-  <dialog.ConfirmDialog/>
+  if @offer == :open { <NewWeek/> }
 }
 
 action offer_new_week() {
   skip if running
 
-  detail = "Marta will forget all that she has heard this week."
-  if await dialog.confirm(
-    "Go back to Monday?",
-    detail: detail,
-    accept: "Begin again",
-    decline: "Keep this week",
-  ) {
-    game.begin_again()
-  }
+  if await ask_how_to_begin() is some(beginning) { game.begin_again(beginning) }
+}
+
+// dialog.confirm has only two answers, so this does the same for three. None keeps this week.
+pub fn ask_how_to_begin() -> Beginning? {
+  @offer = :open
+  await until @offer != :open
+  if @offer is :accepted(beginning) { beginning } else { none }
+}
+
+view NewWeek() {
+  <dialog.AlertDialog aria-label="Go back to Monday?" on.close={@offer = :closed}>
+    <div class="scene">
+      <h2>"Go back to Monday?"</h2>
+      <p>
+        "Marta will forget all that she has heard this week. In the same town, each question gets the same answer again. In a new one, it may not."
+      </p>
+      <button class="primary" on.click={@offer = :accepted(:new_town)}>"A new town"</button>
+      <button on.click={@offer = :accepted(:same_town)}>"The same town again"</button>
+      <button autofocus on.click={@offer = :closed}>"Keep this week"</button>
+    </div>
+  </dialog.AlertDialog>
 }
 
 view Rules(on.close) {
@@ -55,6 +73,9 @@ view Rules(on.close) {
       </p>
       <p>
         "Only the motives in the top row pull on the weathervane, each by its dots, and only while they stand. On Friday night she goes if going outweighs staying. On a tie, she stays."
+      </p>
+      <p>
+        "An answer may confirm a fear, as well as lay one to rest. Towns differ in which answers do, so what she’s told this week may not be so in another."
       </p>
       <p>"What she has heard matters. The order in which she heard it never does."</p>
       <button on.click={on.close()}>"Close"</button>

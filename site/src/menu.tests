@@ -1,6 +1,8 @@
+import json
 import test_tabs { css, open_tab }
-import ./playing { ask_about, open_after }
-import ./weeks { staying }
+import ./playing { ask_about, open_after, saved_town, signs }
+import ./weeks { asking_for_help, staying, week_of }
+import ./town
 
 with test_tabs
 
@@ -10,7 +12,7 @@ test "going back to Monday asks first, and then forgets the week for good" {
   tab.click("Keep this week")
   expect tab.is_visible("Marta is staying")
   tab.click("Back to Monday")
-  tab.click("Begin again")
+  tab.click("A new town")
   expect tab.is_visible("14 errands left")
   tab.reload()
   expect tab.is_visible("14 errands left") and tab.count(css(".reason")) == 2
@@ -20,7 +22,7 @@ test "she can begin again from the middle of a conversation" {
   tab = open_tab("/")
   ask_about(tab, :hands_fine)
   tab.click("Back to Monday")
-  tab.click("Begin again")
+  tab.click("A new town")
   expect tab.is_visible("Monday morning") and tab.is_visible("Whom should she visit?")
 }
 
@@ -29,6 +31,65 @@ test "reading the rules leaves her where she was" {
   tab.click("Visit Papa")
   tab.click("How she thinks")
   expect tab.has_text(css("dialog"), "On a tie, she stays.")
+  expect tab.has_text(css("dialog"), "may confirm a fear")
+    and tab.has_text(css("dialog"), "Towns differ")
   tab.click("Close")
   expect tab.count(css("dialog")) == 0 and tab.texts(css("#scene")) == ["Papa"]
+}
+
+test "in the same town again, the same questions get the same answers, even after a reload" {
+  tab = open_after(asking_for_help, town: [:tablets, :cottage])
+  web = tab.texts(css(".reason"))
+  tab.click("Back to Monday")
+  tab.click("The same town again")
+  tab.reload()
+  expect tab.is_visible("14 errands left") and saved_town(tab) == [:tablets, :cottage]
+  for question in asking_for_help {
+    ask_about(tab, question)
+    tab.click("Walk on")
+  }
+
+  expect tab.texts(css(".reason")) == web and signs(tab) == ["stay 3", "go 5"]
+}
+
+test "a new town differs from the last, and has second answers even after an older save" {
+  tab = open_after([], town: each<town.Town>([], [:tablets, :cottage]))
+  for _ in 0..6 {
+    last = saved_town(tab)
+    ask_about(tab, :hands_fine)
+    tab.click("Back to Monday")
+    tab.click("A new town")
+    expect saved_town(tab) != last and 1 <= saved_town(tab).size <= 3
+  }
+}
+
+test "keeping this week changes nothing, by its button, Escape or a stray Enter" {
+  tab = open_after(asking_for_help[..6], town: [:tablets, :cottage])
+  ask_about(tab, :cottage)
+  before = (tab.screen(), tab.stored(:local, "week"))
+  for key in ["", "escape", "enter"] {
+    tab.click("Back to Monday")
+    expect tab.texts(css("dialog button"))
+      == ["A new town", "The same town again", "Keep this week"]
+    if key == "" { tab.click("Keep this week") } else { tab.press(key) }
+    expect (tab.screen(), tab.stored(:local, "week")) == before
+  }
+}
+
+test "an earlier yes doesn't answer for the player the next time" {
+  tab = open_after([:hands_fine])
+  tab.click("Back to Monday")
+  tab.click("The same town again")
+  ask_about(tab, :hands_fine)
+  tab.click("Back to Monday")
+  tab.press("escape")
+  expect tab.is_visible("13 errands left")
+}
+
+test "a tab that's behind doesn't bring back its own town as the same one" {
+  tab = open_after([:hands_fine], town: [:atlas])
+  tab.click("Back to Monday")
+  tab.store(:local, "week", json.encode(week_of([], town: [:signed])), is_heard: false)
+  tab.click("The same town again")
+  expect saved_town(tab) == [:signed]
 }

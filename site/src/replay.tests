@@ -44,7 +44,7 @@ test "a new week stops a replay, whichever tab begins it" {
   tab.set_frame_rate(2)
   tab.click("Shuffle the week")
   other.click("Back to Monday")
-  other.click("Begin again")
+  other.click("A new town")
   wait(2s)
   expect tab.is_visible("Monday morning") and tab.count(css(".reason")) == 2
 }

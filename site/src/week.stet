@@ -138,10 +138,14 @@ pub fn Week.ask(edit self, reason: Reason) -> Bool {
   true
 }
 
-pub fn Week.begin_elsewhere(edit self, lot: Size) {
-  claim @asked.is_empty() and @town != old @town and not @town.is_empty()
+pub type Beginning = new_town | same_town
 
-  self = Week(draw(lot, last: @town))
+pub fn Week.begin_again(edit self, beginning: Beginning, lot: Size) {
+  claim @asked.is_empty()
+  claim (@town == old @town) == (beginning == :same_town)
+  claim if beginning == :new_town { 1 <= @town.size <= 3 }
+
+  self = Week(if beginning == :same_town { @town } else { draw(lot, last: @town) })
 }
 
 // She's never left with nothing to ask, so every week reaches its letter.
