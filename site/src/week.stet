@@ -2,7 +2,7 @@
 import json { Json }
 import ./fairness { is_all_in_doubt, is_unresolved }
 import ./mind { Mind }
-import ./reasons { Reason, objections }
+import ./reasons { Reason, Topic, objections, question_of }
 import ./town { Day, Hour, Person, Town, answer_in, draw, teller }
 
 pub const errands_a_day = 3
@@ -21,6 +21,7 @@ pub fn hour_of(errand: Int) -> Hour { Hour.all[errand % errands_a_day] }
 pub type Week { pub readonly asked: List<Reason>, town: Town = [] }
   claim @asked.size <= errands
   claim every at, question in @asked { is_open(question, @asked[..at], @town) }
+  // allow(slow-guard): a week has only fourteen questions.
   claim every at, question in @asked { is_to_be_found(teller(question), @asked[..at], @town) }
 
 pub Week is Json
@@ -136,6 +137,45 @@ pub fn Week.ask(edit self, reason: Reason) -> Bool {
   if not @can_ask(reason) { return false }
   @asked.push(reason)
   true
+}
+
+// What she would think if she'd had time for every question. It's none until her errands are over.
+pub fn Week.hindsight(self) -> Mind? {
+  claim (result is not none) == (@asked.size == 14)
+  claim if result is some(whole) {
+    every reason: Reason { whole.holds(reason) == could_be_told(reason, @town) }
+  }
+
+  // It takes back nothing that she heard, and leaves no motive hanging.
+  claim if result is some(whole) {
+    every reason in @heard() { whole.holds(reason) }
+  }
+
+  claim if result is some(whole) {
+    every topic: Topic { whole.status(topic.motive) != :in_doubt }
+  }
+
+  if not @is_over() { return none }
+  mind_after(every_question(@town).map(it => answer_in(@town, it)))
+}
+
+// A town has one answer to each question, but two questions follow from answers that it may lack.
+spec fn could_be_told(reason: Reason, town: Town) -> Bool {
+  match reason {
+    :tablets_dear => not town.has(:tablets)
+    :married_men => not town.has(:cottage)
+    else => answer_in(town, question_of(reason)) == reason
+  }
+}
+
+// Each question comes after the one that it follows from, so one pass finds them all.
+fn every_question(town: Town) -> List<Reason> {
+  var asked = List<Reason>()
+  for question in Reason.all {
+    if is_open(question, asked, town) { asked.push(question) }
+  }
+
+  asked
 }
 
 pub type Beginning = new_town | same_town

@@ -21,7 +21,8 @@ pub fn week_from(picks: [u8; 14], town: Town = []) -> Week {
   played
 }
 
-// Each of a number's six low bits gives a question its second answer, up to the three that a town has room for.
+// Each of a number's six low bits gives a question its second answer, up to the three that a town
+// has room for.
 pub fn town_from(bits: u8) -> Town {
   six: List<Reason> = [:nobody_else, :courting, :tablets, :cottage, :signed, :atlas]
   var chosen = List<Reason>()
@@ -76,7 +77,8 @@ pub const price_unheard: List<Reason> = [
 
 // The last question here may get a second answer.
 pub const asking_rui: List<Reason> = [
-  :see_the_world, :in_love, :boats_need_me, :engaged, :good_wage, :bia_wrong, :hands_fine, :nobody_else,
+  :see_the_world, :in_love, :boats_need_me, :engaged, :good_wage, :bia_wrong, :hands_fine,
+  :nobody_else,
 ]
 
 // Two of these may, and then two others never open.
@@ -91,8 +93,8 @@ pub const asking_whose_dream: List<Reason> = [
 
 // In the town [:courting, :signed] this ends 2 to 1 for going, though she should have stayed.
 pub const going_wrongly: List<Reason> = [
-  :hands_fine, :tremor, :closing, :reprieve, :tablets, :see_the_world, :running_away, :always_wanted,
-  :mamas_dream, :atlas, :irene_helps, :irene_moving, :courting, :boats_need_me,
+  :hands_fine, :tremor, :closing, :reprieve, :tablets, :see_the_world, :running_away,
+  :always_wanted, :mamas_dream, :atlas, :irene_helps, :irene_moving, :courting, :boats_need_me,
 ]
 
 // In the town [:nobody_else, :cottage, :signed] this ends 2 to 1 for going, and rightly.
