@@ -9,6 +9,7 @@ import ./last_night { LastNight }
 import ./menu { Menu }
 import ./replay { Replay }
 import ./sky { Sky }
+import ./year_later { YearLater }
 
 // A week is forgotten only if the player agrees to it. Otherwise it changes only by a question,
 // though a first week is saved before she has asked one.
@@ -29,6 +30,7 @@ view Page() {
         :doorstep(person) => <Doorstep person={person}/>
         :talking(reason) => <Talk reason={reason}/>
         :replay(heard) => <Replay heard={heard}/>
+        :year_later(whole) => <YearLater whole={whole}/>
       }
       <Menu/>
     </div>

@@ -59,9 +59,9 @@ fn hands(whole: Mind, sent: Side) -> Str {
   match (whole.stands(:tablets), sent) {
     (true, :go) => "Marta’s wage buys the new tablets, and Papa can thread a needle."
     (true, :stay) =>
-      "Papa goes without the new tablets, which the wage that she turned down would have bought."
+      "Papa goes without the new tablets, which the wage that Marta turned down would have bought."
     (false, :go) =>
-      "There are tablets for Papa’s hands, but she has never had enough to send for them."
+      "There are tablets for Papa’s hands, but Marta has never had enough to send for them."
     (false, :stay) => "There are tablets for Papa’s hands, but neither the shop nor the post could have paid for them."
   }
 }

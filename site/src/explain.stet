@@ -1,7 +1,7 @@
 // Why a reason has the status that it has, in words.
 import ./argument { Objection, Status }
 import ./mind { Mind }
-import ./reasons { Reason, objections }
+import ./reasons { Reason, Topic, objections }
 
 // The reasons that she holds against this one.
 pub fn objectors(reason: Reason, mind: Mind) -> List<Reason> {
@@ -33,4 +33,13 @@ pub fn pull(reason: Reason, status: Status) -> Text {
   if not reason.is_motive() { return "" }
   if status == :standing { return "It counts {weight} toward “{side}”." }
   "If it stood, it would count {weight} toward “{side}”."
+}
+
+pub table heading(topic: Topic) -> Str {
+  :rui => "Rui"
+  :father => "Her father"
+  :boats => "The boats"
+  :money => "The wage"
+  :work => "The work"
+  :world => "The world"
 }

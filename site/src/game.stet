@@ -1,11 +1,12 @@
 // The state of the page: the week, which is saved, and where in town the player is.
 import random
 import storage
+import ./mind { Mind }
 import ./reasons { Reason }
 import ./town { Person, draw, lots }
 import ./week { Beginning, Week }
 
-pub type Scene = street | doorstep(Person) | talking(Reason) | replay(heard: List<Reason>)
+pub type Scene = street | doorstep(Person) | talking(Reason) | replay(heard: List<Reason>) | year_later(whole: Mind)
 
 // This is her town unless a saved week has another.
 var first_town = draw(Random.below(lots))
@@ -58,6 +59,11 @@ pub fn begin_again(beginning: Beginning) {
   lot = Random.below(lots)
   @saved.change(it => it.begin_again(beginning, lot))
   leave()
+}
+
+// Only this scene has what she didn't hear, so the web and the vane go on showing Friday.
+pub fn look_ahead() {
+  if @played.hindsight() is some(whole) { show(:year_later(whole)) }
 }
 
 pub action shuffle() {

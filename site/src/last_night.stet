@@ -28,7 +28,10 @@ pub view LastNight() {
     <p>"She has finished asking. She lights the lamp, and writes it straight through."</p>
     <Sheet written={@written}/>
     <div class="row">
-      <button class="primary" on.click={game.shuffle()}>
+      <button class="primary" on.click={game.look_ahead()}>
+        <Icon name={icons.hourglass}/>"A year later"
+      </button>
+      <button on.click={game.shuffle()}>
         <Icon name={icons.shuffle}/>"Shuffle the week"
       </button>
       <button on.click={copy_letter()}><Icon name={icons.copy_icon}/>"Copy the letter"</button>
