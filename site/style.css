@@ -38,7 +38,7 @@ body { background: var(--night) }
   color: var(--ink);
 }
 .journal h1 { margin: 0; font-size: 1.8rem; font-style: italic; font-weight: 400; line-height: 1.1 }
-.menu { display: flex; justify-content: space-between; margin: auto -0.6rem 0 }
+.menu { display: flex; flex-wrap: wrap; justify-content: space-between; margin: auto -0.6rem 0 }
 
 .stage { display: grid; grid-template: minmax(0, 1fr) auto / minmax(0, 1fr); min-height: 0 }
 .attic {

@@ -46,7 +46,7 @@ pub view Attic() {
   }
 
   <section class="attic" id="attic">
-    <Zoomable label="Her reasons" zoom={edit @zoom} most={4.0}>
+    <Zoomable label="The web of her reasons" zoom={edit @zoom} most={4.0}>
       <div class="hanging" on.focusin={follow_keyboard()}><Cobweb/></div>
     </Zoomable>
     <footer><Legend/></footer>

@@ -68,7 +68,7 @@ test "in a web that's zoomed in twice, Tab shows each card that it reaches" {
   tab.click("Zoom in")
   wait(1s)
   width = tab.bounding_box(css(".web")).width
-  tab.focus("Her reasons")
+  tab.focus("The web of her reasons")
   for _ in 0..16 {
     tab.press("tab")
     expect is_within(tab.bounding_box(css(".reason:focus")), tab.bounding_box(css(".attic")))
@@ -84,7 +84,7 @@ test "the keyboard pans to any card or face that's out of the frame, and to no o
   tab.resize(width, height)
   for _ in 0..scale / 2 { tab.click("Zoom in") }
   wait(1s)
-  tab.focus("Her reasons")
+  tab.focus("The web of her reasons")
   count = tab.count(css(".web > button"))
   window = BoundingBox { x: 0.0, y: 0.0, width: F64(width), height: F64(height) }
   for stop in 0..count { expect_shown_by(tab, "tab", stop, window) }
@@ -189,6 +189,10 @@ test "in a window of any shape, the web and the vane have room and nothing cover
     expect not tab.overflows_horizontally(css("html, .journal"))
     web = tab.bounding_box(css(".web"))
     expect web.width > 200.0 and tab.bounding_box(css(".sky")).height > 70.0
+
+    opener = tab.bounding_box("Her reasons")
+    expect is_within(opener, tab.bounding_box(css(".sky"))) == (width <= min(height, 1000))
+    expect not tab.bounding_boxes(css(".swallow, .ring, .sign")).any(it => it.overlaps(opener))
 
     var overlays = tab.bounding_boxes(css(".attic button:not(.plain)"))
     if tab.is_visible(css(".legend")) {

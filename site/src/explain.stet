@@ -21,6 +21,13 @@ pub fn targets(reason: Reason, mind: Mind) -> List<Reason> {
   objections.filter(it => it.from == reason and mind.holds(it.to)).map(it => it.to)
 }
 
+// The reasons that she holds on a topic, from its motive down.
+pub fn held_on(topic: Topic, mind: Mind) -> List<Reason> {
+  claim every it: Reason { result.has(it) == (it.topic == topic and mind.verdict.has(it)) }
+
+  Reason.all.filter(it => it.topic == topic and mind.holds(it))
+}
+
 pub table why(status: Status, has_objectors: Bool) -> Str {
   :standing | false => "It stands, because she has heard nothing against it."
   :standing | true  => "It stands, because every objection to it has been defeated."

@@ -196,7 +196,7 @@ test "a letter that's printed from a phone is whole, down to her name" {
   expect name.y + name.height <= journal.y + journal.height
 }
 
-type Occasion = just_written | copied | at_a_card | at_the_rules | at_the_question
+type Occasion = just_written | copied | at_a_card | at_the_rules | at_the_question | at_her_reasons
 
 test "paper gets the whole letter and nothing else, from any window and whatever is open" {
   set_time_limit(120s)
@@ -210,6 +210,7 @@ test "paper gets the whole letter and nothing else, from any window and whatever
     :at_a_card => tab.click("I want to see the world: standing")
     :at_the_rules => tab.click("How she thinks")
     :at_the_question => tab.click("Back to Monday")
+    :at_her_reasons => tab.click("Her reasons")
   }
 
   tab.set_printing(true)

@@ -1,7 +1,8 @@
-// The foot of the page: how Marta thinks, and a way to begin again.
+// The foot of the page: how Marta thinks, her reasons, and a way to begin again.
 import icons { Icon }
 import widgets/dialog
 import ./game
+import ./her_reasons { HerReasons }
 import ./week { Beginning }
 
 type Offer = closed | open | accepted(Beginning)
@@ -15,6 +16,7 @@ pub view Menu() {
     <button class="ghost small" on.click={@is_explaining = true}>
       <Icon name={icons.book_open}/>"How she thinks"
     </button>
+    <HerReasons/>
     if not game.played.asked.is_empty() {
       <button class="ghost small" on.click={offer_new_week()}>
         <Icon name={icons.rotate_ccw}/>"Back to Monday"
