@@ -6,7 +6,12 @@ import ./reasons { Reason }
 import ./town { Person, draw, lots }
 import ./week { Beginning, Week }
 
-pub type Scene = street | doorstep(Person) | talking(Reason) | replay(heard: List<Reason>) | year_later(whole: Mind)
+pub type Scene =
+  | street
+  | doorstep(Person)
+  | talking(Reason)
+  | replay(heard: List<Reason>)
+  | year_later(whole: Mind)
 
 // This is her town unless a saved week has another.
 var first_town = draw(Random.below(lots))

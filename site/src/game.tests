@@ -1,6 +1,8 @@
 import json
 import test_tabs { BrowserTab, css, open_tab, wait }
 import ./playing { ask_about, open_after, saved_town, signs }
+import ./reasons { Reason, second_answer }
+import ./town { Town, teller }
 import ./weeks {
   asking_for_help, asking_rui, asking_whose_dream, going_rightly, going_wrongly, week_of,
 }
@@ -148,4 +150,45 @@ test "an older save is left as it is, and stays in the town with no second answe
   expect tab.stored(:local, "week") == older
   ask_about(tab, :good_wage)
   expect saved_town(tab).is_empty()
+}
+
+// All the words on the page, and where each card, face and loose thread is.
+fn sight(tab: BrowserTab) -> List<Text?> {
+  var seen: List<Text?> = [tab.screen()]
+  for (selector, names) in [("button", "class style data-tip"), (".loose", "d")] {
+    for at in 1..=tab.count(css(".web {selector}")) {
+      for name in names.split(' ') {
+        seen.push(tab.attribute(css(".web :nth-child({at} of {selector})"), name))
+      }
+    }
+  }
+
+  seen
+}
+
+// What shows in the street, and then at the door of whoever can answer the last of these questions.
+fn sights_before(asked: [Reason], town: Town) -> List<Text?> {
+  tab = open_after(asked[..asked.size - 1], town: town)
+  tab.set_frame_rate(2)
+  tab.set_reduced_motion(true)
+  street = sight(tab)
+  tab.click("Visit {teller(asked[asked.size - 1]).title}")
+  door = tab.screen()
+  tab.close()
+  street + [door]
+}
+
+test "until she asks one of the six, the page is the same whichever answer she would get" {
+  set_time_limit(120s)
+  (asked, other) = each<(List<Reason>, Reason)>(
+    (asking_rui, :atlas),
+    (going_wrongly[..13], :signed),
+    (asking_for_help[..4], :cottage),
+    (asking_for_help, :courting),
+    (going_rightly[..6], :nobody_else),
+    (asking_whose_dream, :tablets),
+  )
+  question = asked[asked.size - 1]
+  expect second_answer(question) is not none
+  expect sights_before(asked, [question]) == sights_before(asked, [other])
 }
