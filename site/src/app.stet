@@ -13,9 +13,7 @@ import ./year_later { YearLater }
 
 // A week is forgotten only if the player agrees to it. Otherwise it changes only by a question,
 // though a first week is saved before she has asked one.
-claim before game.begin_again(beginning) {
-  last menu.ask_how_to_begin returned some(chosen) and chosen == beginning
-}
+claim before game.begin_again(beginning) { menu.ask_how_to_begin returned some(beginning) }
 
 claim never uses Storage.set except [game.keep_town, game.ask, game.begin_again]
 

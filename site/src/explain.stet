@@ -23,7 +23,9 @@ pub fn targets(reason: Reason, mind: Mind) -> List<Reason> {
 
 // The reasons that she holds on a topic, from its motive down.
 pub fn held_on(topic: Topic, mind: Mind) -> List<Reason> {
-  claim every it: Reason { result.has(it) == (it.topic == topic and mind.verdict.has(it)) }
+  claim every it: Reason {
+    result.has(it) == (it.topic == topic and mind.verdict.has(it))
+  }
 
   Reason.all.filter(it => it.topic == topic and mind.holds(it))
 }
@@ -43,10 +45,10 @@ pub fn pull(reason: Reason, status: Status) -> Text {
 }
 
 pub table heading(topic: Topic) -> Str {
-  :rui => "Rui"
+  :rui    => "Rui"
   :father => "Her father"
-  :boats => "The boats"
-  :money => "The wage"
-  :work => "The work"
-  :world => "The world"
+  :boats  => "The boats"
+  :money  => "The wage"
+  :work   => "The work"
+  :world  => "The world"
 }

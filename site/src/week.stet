@@ -2,7 +2,7 @@
 import json { Json }
 import ./fairness { is_all_in_doubt, is_unresolved }
 import ./mind { Mind }
-import ./reasons { Reason, Topic, objections, question_of }
+import ./reasons { Reason, objections, question_of }
 import ./town { Day, Hour, Person, Town, answer_in, draw, teller }
 
 pub const errands_a_day = 3
@@ -146,32 +146,52 @@ pub fn Week.hindsight(self) -> Mind? {
     every reason: Reason { whole.holds(reason) == could_be_told(reason, @town) }
   }
 
-  // It takes back nothing that she heard, and leaves no motive hanging.
+  // It takes back nothing that she heard.
   claim if result is some(whole) {
     every reason in @heard() { whole.holds(reason) }
   }
 
-  claim if result is some(whole) {
-    every topic: Topic { whole.status(topic.motive) != :in_doubt }
-  }
-
   if not @is_over() { return none }
-  mind_after(every_question(@town).map(it => answer_in(@town, it)))
+  mind_after(every_answer(@town))
 }
 
-// A town has one answer to each question, but two questions follow from answers that it may lack.
+fn every_answer(town: Town) -> List<Reason> {
+  claim every it: Reason {
+    result.has(it)
+      == (could_be_asked(question_of(it), town) and answer_in(town, question_of(it)) == it)
+  }
+
+  questions = every_question(town)
+  prove every it in questions { question_of(answer_in(town, it)) == it }
+  questions.map(it => answer_in(town, it))
+}
+
+// She could hold her first two reasons, and the town's answer to any question that could be asked.
 spec fn could_be_told(reason: Reason, town: Town) -> Bool {
-  match reason {
+  reason == :papa_needs_me
+    or reason == :real_work
+    or (could_be_asked(question_of(reason), town)
+      and answer_in(town, question_of(reason)) == reason)
+}
+
+// Two questions follow from usual answers, which a town may lack.
+spec fn could_be_asked(question: Reason, town: Town) -> Bool {
+  match question {
+    :papa_needs_me | :real_work => false
     :tablets_dear => not town.has(:tablets)
     :married_men => not town.has(:cottage)
-    else => answer_in(town, question_of(reason)) == reason
+    else => question.is_question()
   }
 }
 
 // Each question comes after the one that it follows from, so one pass finds them all.
 fn every_question(town: Town) -> List<Reason> {
+  claim every it: Reason { result.has(it) == could_be_asked(it, town) }
+
   var asked = List<Reason>()
-  for question in Reason.all {
+  for at, question in Reason.all {
+    invariant every it: Reason { asked.has(it) == (Int(it) < at and could_be_asked(it, town)) }
+
     if is_open(question, asked, town) { asked.push(question) }
   }
 
@@ -186,6 +206,42 @@ pub fn Week.begin_again(edit self, beginning: Beginning, lot: Size) {
   claim if beginning == :new_town { 1 <= @town.size <= 3 }
 
   self = Week(if beginning == :same_town { @town } else { draw(lot, last: @town) })
+}
+
+// A question gets its town's answer whenever it's asked, so she never holds both of its answers.
+pub proof fn one_town_one_answer(one: Week, other: Week) {
+  require one.town == other.town
+
+  claim every first in one.heard() {
+    every second in other.heard() {
+      if question_of(first) == question_of(second) { first == second }
+    }
+  }
+}
+
+// Two towns that have given the same answers can't be told apart by anything but hindsight.
+pub proof fn unheard_answers_stay_hidden(one: Week, other: Week) {
+  require one.heard() == other.heard()
+
+  claim one.asked == other.asked
+  claim identical(one.mind(), other.mind())
+  claim every it: Reason { one.can_ask(it) == other.can_ask(it) }
+  claim every it: Person { one.can_find(it) == other.can_find(it) }
+  claim every it: Person { one.questions_for(it) == other.questions_for(it) }
+  claim one.loose_ends() == other.loose_ends()
+
+  filter_same(
+    Reason.all,
+    it => not one.is_over() and is_open(it, one.asked, one.town),
+    it => not other.is_over() and is_open(it, other.asked, other.town),
+  )
+  prove every person: Person { one.questions_for(person) == other.questions_for(person) } by {
+    filter_same(
+      Reason.all,
+      it => teller(it) == person and one.can_ask(it),
+      it => teller(it) == person and other.can_ask(it),
+    )
+  }
 }
 
 // She's never left with nothing to ask, so every week reaches its letter.

@@ -1,4 +1,5 @@
 import ./argument { Status }
+import ./reasons { Topic }
 import ./weeks { asking_for_help, leaving, town_from, week_from, week_of }
 
 test "the week begins on Monday morning, evenly balanced" {

@@ -2,6 +2,7 @@
 import ./letter { Letter, same_reasons_same_letter, write }
 import ./mind { Mind }
 import ./reasons { Reason }
+import ./week { Week, first_reasons }
 
 pub const dateline = "Porto Manso, Friday night"
 pub const greeting = "Dear Dr. Halloran,"
@@ -53,6 +54,16 @@ pub proof fn same_reasons_same_words(first: [Reason], second: [Reason]) {
   claim plain_text(write(Mind(first))) == plain_text(write(Mind(second)))
 
   same_reasons_same_letter(first, second)
+}
+
+// Neither the town nor the order of her errands is in her letter, but only what she heard.
+pub proof fn same_answers_same_words(one: Week, other: Week) {
+  require every reason: Reason { one.heard().has(reason) == other.heard().has(reason) }
+
+  claim one.mind().decision() == other.mind().decision()
+  claim plain_text(write(one.mind())) == plain_text(write(other.mind()))
+
+  same_reasons_same_letter(first_reasons + one.heard(), first_reasons + other.heard())
 }
 
 // Three reasons have a second wording, since the usual one would argue with her answer.
