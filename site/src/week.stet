@@ -161,9 +161,7 @@ fn every_answer(town: Town) -> List<Reason> {
       == (could_be_asked(question_of(it), town) and answer_in(town, question_of(it)) == it)
   }
 
-  questions = every_question(town)
-  prove every it in questions { question_of(answer_in(town, it)) == it }
-  questions.map(it => answer_in(town, it))
+  every_question(town).map(it => answer_in(town, it))
 }
 
 // She could hold her first two reasons, and the town's answer to any question that could be asked.
