@@ -93,3 +93,19 @@ test "a tab that's behind doesn't bring back its own town as the same one" {
   tab.click("The same town again")
   expect saved_town(tab) == [:signed]
 }
+
+test "the town lasts through a week and into the next when nothing can be saved" {
+  tab = open_after([], town: [:tablets])
+  tab.set_storage_full(true)
+  for _ in 0..2 {
+    for question in asking_for_help[..4] {
+      ask_about(tab, question)
+      tab.click("Walk on")
+    }
+
+    expect tab.is_visible("Nothing can steady his hands: standing")
+    tab.click("Back to Monday")
+    tab.click("The same town again")
+    expect tab.is_visible("14 errands left")
+  }
+}

@@ -77,7 +77,11 @@ pub fn Week.heard(self) -> List<Reason> {
   @asked.map(it => answer_in(@town, it))
 }
 
-pub fn Week.mind(self) -> Mind { mind_after(@heard()) }
+pub fn Week.mind(self) -> Mind {
+  claim every reason: Reason { result.verdict.has(reason) == is_held(reason, @asked, @town) }
+
+  mind_after(@heard())
+}
 
 pub fn mind_after(heard: [Reason]) -> Mind {
   claim every reason: Reason {
@@ -227,6 +231,12 @@ pub proof fn unheard_answers_stay_hidden(one: Week, other: Week) {
   claim every it: Person { one.can_find(it) == other.can_find(it) }
   claim every it: Person { one.questions_for(it) == other.questions_for(it) }
   claim one.loose_ends() == other.loose_ends()
+
+  // They agree on the only thing that the town decides, which is what questions are open.
+  prove one.asked == other.asked
+  prove every it: Reason {
+    is_open(it, one.asked, one.town) == is_open(it, other.asked, other.town)
+  }
 
   filter_same(
     Reason.all,
