@@ -13,11 +13,11 @@ It's written in Stet, whose pages are experimental. This one has been tried only
 
 ## The rules
 
-**A reason stands only when every objection to it has been defeated.** It's proved, for any web of her 34 reasons, that a reason stands exactly when all the objections that she has heard to it are defeated, and is defeated exactly when one of them stands. Working that out is proved to end.
+**A reason stands only when every objection to it has been defeated.** It's proved, for any web of her 40 reasons, that a reason stands exactly when all the objections that she has heard to it are defeated, and is defeated exactly when one of them stands. Working that out is proved to end.
 
 **Unresolved circles remain doubts.** It's proved that if each reason in a group is objected to from within it, and nothing that stands objects from outside, then all of them are in doubt.
 
-Both proofs take the web as given. That the story's web has each of its 36 objections, and no other, is tested against a second list in reasons.tests, so a change to the story has to be made in both.
+Both proofs take the web as given. That the story's web has each of its 43 objections, and no other, is tested against a second list in reasons.tests, so a change to the story has to be made in both.
 
 **The wage stands only if the closing is unheard or defeated.** That's proved, and so is the same of the work. The closing objects to those two motives, and not to seeing the world, so she can still go.
 
@@ -29,23 +29,23 @@ Both proofs take the web as given. That the story's web has each of its 36 objec
 
 **Her sentences fit her answer.** Three reasons have a second wording. If she accepts, the closing adds that she's coming for as long as it lasts, and “I'm not good enough” that she means to try. If she declines, and has heard what the tablets cost, she says that the wage would have paid for them. It's proved that no reason's sentence has the words “coming” or “mean to try” in a letter that declines, or “would have paid” in one that accepts. It's also proved that once she has heard their price, she cites the tablets only if the wage stands. That each second wording is used when it should be is only tested, on 2,048 sets of reasons.
 
-**A week is fourteen conversations.** It's proved that a week has no more than that, and that until then there's always a question that she can ask. Each brings a reason that's new to her, which is a motive or else answers one that she holds. She can ask any such question of someone who's in, and of someone who's out only if nobody who's in has one. The list for each door has just the questions that she can ask there. What's judged is just her first two reasons and those that she has heard. The hours, who's out in each, who tells what, and that each reason has its own conversation and card are only tested.
+**A week is fourteen conversations.** It's proved that a week has no more than that, and that until then there's always a question that she can ask. Each asks a question that's new to her, which is about a motive or else tests a reason that she holds. She can ask any such question of someone who's in, and of someone who's out only if nobody who's in has one. The list for each door has just the questions that she can ask there. What's judged is just her first two reasons and those that she has heard. The hours, who's out in each, who tells what, and that each reason has its own conversation and card are only tested.
 
-**Each week has a town,** in which one, two or three of six questions get a second answer in place of the usual one. It's drawn evenly from those 41, and kept with the week. A new town always differs from the last.
+**Each week has a town,** in which one, two or three of six questions get a second answer in place of the usual one. It's proved that a drawn town has that many, that a new town differs from the last, that the same town again is the same, and that no errand changes it. That the draw is even among the 41, or the 40 that are left, is tested on every lot. That a reload and a second tab keep it is only tested.
 
-**In one town, a question always gets the same answer,** and she never holds both of its answers. Nothing objects to a second answer, and it opens no question.
+**In one town, a question always gets the same answer.** That's proved, for any two weeks there, and so is that she never holds both of its answers. Which six they are, who gives them, and that nothing objects to a second answer or follows from it, are only tested.
 
-**Nothing gives away an answer that she hasn't heard.** Outside “A year later”, two towns that have given the same answers show the same page. Her decision and her letter rest only on what she heard.
+**Nothing gives away an answer that she hasn't heard.** The town is private to the week, so no view can read that field. It's proved that two weeks with the same answers have the same mind, the same questions at each door, the same people to be found and the same faces to follow, whatever their towns. It's also proved that she holds only what she heard, and that the same answers give the same decision and letter in any town and any order. That the page then looks the same is tested just before each of the six questions, and on one letter. That the shuffle replays her real answers is only tested.
 
-**“A year later” judges all that the town could have told her,** by the usual rules, and can't be reached before her letter.
+**“A year later” judges all that the town could have told her.** It's proved that there's no such judgment until her fourteen errands are over, that it follows the usual rules, and that it has the town's answer to every question that could open there, and nothing else but her first two reasons. It's proved that the last sentence says “would have answered the same” exactly when she would have, and that a tie stays. In all 42 towns it's tested that each motive holds or falls as the story has it, that none is in doubt, and that each passage is two or three sentences with the telltale words of its town and of the answer that she sent. That the button is only under the letter, what the screen shows, and that the web and the vane stay at Friday are only tested.
 
-**A save is read only if it could have been played in its town.** An older one opens in the town with no second answers, which is never drawn.
+**A save is read only if it could have been played in its town,** with each question open and its person to be found at that hour. That's checked whenever a save is read. An older one opens in the town with no second answers, which is tested, and that town is proved never to be drawn.
 
-**An errand isn't taken back by accident.** It's proved that the page begins again only after the player says yes, and the compiler checks that only that and asking a question write the save. Both rest on Stet's experimental model of a page. What those two write is only tested, as are reloading, a second tab and a damaged save.
+**An errand isn't taken back by accident.** It's proved that the page begins again only after its question to the player has come back with that choice, and the compiler checks that only that, asking a question and keeping a first week's town write the save. Both rest on Stet's experimental model of a page. That the dialog reports the button that was pressed, and what those three write, are only tested, as are reloading, a second tab and a damaged save.
 
-**The page explains itself truly.** It's proved that a card's two lists have just the reasons that she holds against it, and those that it objects to. It's proved that a list of changes has every reason whose status changed, has a new one that doesn't stand, and gives no wrong status. The wording, and that a conversation compares the right two minds, are only tested.
+**The page explains itself truly.** It's proved that a card's two lists have just the reasons that she holds against it, and those that it objects to. It's proved that each topic in “Her reasons” has just those that she holds on it. It's proved that a list of changes has every reason whose status changed, has a new one that doesn't stand, and gives no wrong status. The wording, and that a conversation compares the right two minds, are only tested.
 
-Only the judging is proved to end and never to panic. The other proofs are about calls that return. No proof reaches what the page draws, so tests read back the cards, the threads, the vane, the letter and the replay. Another tries fifty shapes of window, and checks that nothing covers a card. Others Tab through a zoomed web, read the page with its print styles on, and change the motion setting. Tests don't see colors, animations or sheets of paper, so these were only tried by hand: that the printed letter is dark on white, is whole while it's still appearing and runs over several sheets, and that Tab works while the web is gliding. The scenery has no check.
+Only the judging is proved to end and never to panic. The other proofs are about calls that return. No proof reaches what the page draws, so tests read back the cards, the threads, the vane, the letter and the replay. Another tries fifty shapes of window, and checks that nothing covers a card, and that “Her reasons” doesn't cover the vane. Others Tab through a zoomed web, read the page with its print styles on, and change the motion setting. Tests don't see colors, animations or sheets of paper, so these were only tried by hand: that the printed letter is dark on white, is whole while it's still appearing and runs over several sheets, and that Tab works while the web is gliding. The scenery has no check.
 
 ## What the brief left open
 
@@ -61,8 +61,12 @@ Only the judging is proved to end and never to panic. The other proofs are about
 - Nothing but those two moves the player's zoom.
 - A doubt makes the vane tremble. With reduced motion it points straight where she leans, and it follows that setting as soon as it changes.
 - While the letter is showing, paper gets all of it and nothing else, even if a dialog is open over it. At any other time, which includes a replay, the page prints as it is.
-- A save has only the questions that she asked, so an older one is judged by today's web.
-- A save that can't be read gives a new week, and the page says so.
+- A second answer hangs in the place of the usual one, where its question's face was.
+- “Her reasons” is at the foot of the story, or in the corner of the sky on an upright screen. It lists what the web shows, so during a replay it has only what has been heard again. Closing a card that it opened goes back to the list.
+- A year later, the tablets stand only if the wage does. So a Marta who stayed may be told that her father would have managed, on tablets that the wage would have bought.
+- “The same town again” keeps an older save in the town with no second answers. The question opens with the focus on “Keep this week”.
+- A save has only the town and the questions that she asked, so an older one is judged by today's web.
+- A save that can't be read gives a new week, and the page says so. That week and its town replace the save at her first question, and not before.
 
 ## The code
 
@@ -71,9 +75,9 @@ It's all in site/src.
 | Part | Files |
 |-|-|
 | The rules | argument, fairness, mind, week, letter |
-| The story | reasons, town, script, wording |
+| The story | reasons, town, script, wording, epilogue |
 | What the views work out | changes, explain, layout, swallow |
 | The state | game |
 | The views | app, and the rest |
 
-The page uses Stet's look, icons, dialog, toasts, tooltips and extra/zoomable. Three parts that might have fitted were left. extra/tree_view can't show circles, or a reason that objects to two others. extra/panes would add a divider between the story and the web, which zooming makes needless. widgets/menus would hide what are only two buttons.
+The page uses Stet's look, icons, dialog, toasts, tooltips and extra/zoomable. Four parts that might have fitted were left. extra/tree_view can't show circles, or a reason that objects to two others. extra/panes would add a divider between the story and the web, which zooming makes needless. widgets/menus would hide what are only three buttons. dialog.confirm has two answers, and going back to Monday needs three, so that's a plain AlertDialog.
