@@ -1,6 +1,6 @@
 # Should Marta Leave Town
 
-Marta has a job offer overseas and five days to answer. You choose her fourteen errands: pick someone who's in, and one question to ask them. Each answer hangs a reason in the web under her weathervane, where it may defeat or rescue others. There are 32 questions, so no week has time for them all. Six of them may confirm what she feared, and which ones do depends on the town.
+Marta has a job offer overseas and five days to answer. You choose her fourteen errands: pick someone who's in, and one question to ask them. Each answer hangs a reason in the web under her weathervane, where it may defeat or rescue others. There are 32 questions, so no week has time for them all. Six of them may confirm what she feared, and which ones do depends on the town. Each question has a forecast of where it would leave the vane, at the door and in its face's tip.
 
 Click a card to see why it stands or doesn't, or a face in the web to go to that person. “Her reasons” lists the cards in ordinary type. On Friday night she writes her letter. Point at a sentence, tap it or reach it with Tab to light its card. You can then copy it, print it, watch the same week again in a shuffled order, or see her a year later. The week is saved in the browser.
 
@@ -36,6 +36,12 @@ Both proofs take the web as given. That the story's web has each of its 43 objec
 **In one town, a question always gets the same answer.** That's proved, for any two weeks there, and so is that she never holds both of its answers. Which six they are, who gives them, and that nothing objects to a second answer or follows from it, are only tested.
 
 **Nothing gives away an answer that she hasn't heard.** The town is private to the week, so no view can read that field. It's proved that two weeks with the same answers have the same mind, the same questions at each door, the same people to be found and the same faces to follow, whatever their towns. It's also proved that she holds only what she heard, and that the same answers give the same decision and letter in any town and any order. That the page then looks the same is tested just before each of the six questions, and on one letter. That the shuffle replays her real answers is only tested.
+
+**A forecast is never wrong.** Once she has asked, the vane shows what it promised. It goes by the usual rules over all that she holds, one question ahead, and says if her decision would change.
+
+**A forecast doesn't give away the town.** Where a question's two answers would leave the vane in different places, and she could still get either, one forecast would be wrong in some towns or else tell which answer is coming. So there it gives both.
+
+**Looking is free.** A forecast uses no errand, and changes neither the vane nor the saved week.
 
 **“A year later” judges all that the town could have told her.** It's proved that there's no such judgment until her fourteen errands are over, that it follows the usual rules, and that it has the town's answer to every question that could open there, and nothing else but her first two reasons. It's proved that the last sentence says “would have answered the same” exactly when she would have, and that a tie stays. In all 42 towns it's tested that each motive holds or falls as the story has it, that none is in doubt, and that each passage is two or three sentences with the telltale words of its town and of the answer that she sent. That the button is only under the letter, what the screen shows, and that the web and the vane stay at Friday are only tested.
 
