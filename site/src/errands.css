@@ -30,6 +30,7 @@ small { color: var(--faded); font-size: 0.88rem }
   transition: border-color 0.15s, translate 0.15s;
 }
 .question:hover { border-color: var(--rust); translate: 3px 0 }
+.forecast { font-size: 0.88rem }
 .back { align-self: start }
 
 .asked { color: var(--rust); font-size: 1.12rem; font-style: italic }

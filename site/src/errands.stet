@@ -1,6 +1,7 @@
 // Choosing whom to visit and what to ask, and hearing the answer.
 import icons { Icon }
 import ./changes
+import ./forecast { forecast }
 import ./game
 import ./portraits { Portrait }
 import ./reasons { Reason }
@@ -76,7 +77,7 @@ view Question(reason: Reason) {
   <button
     class="plain question"
     aria-label={@question}
-    aria-describedby="aim-{reason.name}"
+    aria-describedby="aim-{reason.name} forecast-{reason.name}"
     on.click={game.ask(reason)}
   >
     <span>"“{@question}”"</span>
@@ -87,6 +88,9 @@ view Question(reason: Reason) {
         "May give her a reason to {reason.topic.side.name}"
       }
     </small>
+    <span class="forecast" id="forecast-{reason.name}">
+      {forecast(game.played, reason).in_words(game.mind)}
+    </span>
   </button>
 }
 

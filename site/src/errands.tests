@@ -1,7 +1,7 @@
 import json
-import test_tabs { css, open_tab }
-import ./playing { ask_about, open_after }
-import ./weeks { leaving, week_of }
+import test_tabs { BrowserTab, css, open_tab }
+import ./playing { ask_about, open_after, signs }
+import ./weeks { asking_for_help, asking_rui, leaving, week_of }
 
 with test_tabs
 
@@ -164,4 +164,111 @@ test "a conversation ends if another tab goes back to Monday" {
   other.click("A new town")
   expect tab.texts(css(".calendar p > *")) == ["Monday morning", "14 errands left"]
   expect tab.is_visible("Whom should she visit?")
+}
+
+// Goes to the door, reads the forecast inside this question's button, and comes away.
+fn forecast_at_door(tab: BrowserTab, question: Reason) -> Text {
+  tab.click("Visit {teller(question).title}")
+  lines = tab.texts(css(".question[aria-label='{conversation(question).question}'] .forecast"))
+  tab.click("Visit someone else")
+  lines.join("\n")
+}
+
+test "a question has its hint and then its forecast, and a screen reader gets both" {
+  tab = open_after([], town: [:atlas])
+  expect signs(tab) == ["stay 3", "go 3"]
+  expect forecast_at_door(tab, :closing) == "The vane would show stay 3, go 0."
+  tab.click("Visit Papa")
+  lines: List<Text> = [
+    "Tests “Papa needs me here”",
+    "The vane would show stay 0, go 3. She would be leaving.",
+  ]
+  expect tab.texts(css(".question > *")) == ["“How are your hands, really?”"] + lines
+  ids = tab.attribute("How are your hands, really?", "aria-describedby") else ""
+  expect ids.split(' ').list().flat_map(id => tab.texts(css("#{id}"))) == lines
+}
+
+test "the forecasts follow each answer" {
+  tab = open_after([], town: [:atlas])
+  ask_about(tab, :hands_fine)
+  tab.click("Walk on")
+  expect signs(tab) == ["stay 0", "go 3"]
+  expect forecast_at_door(tab, :irene_helps) == "The vane wouldn’t move."
+  expect forecast_at_door(tab, :tremor) == "The vane would show stay 3, go 3. She would be staying."
+  expect forecast_at_door(tab, :in_love) == "The vane would show stay 2, go 3."
+}
+
+test "once she has asked, the vane shows what the door promised" {
+  tab = open_after([:good_wage, :see_the_world], town: [:atlas])
+  expect signs(tab) == ["stay 3", "go 6"]
+  expect forecast_at_door(tab, :closing)
+    == "The vane would show stay 3, go 2. She would be staying."
+  ask_about(tab, :closing)
+  expect signs(tab) == ["stay 3", "go 2"]
+  tab.click("Walk on")
+  expect forecast_at_door(tab, :reprieve) == "The vane wouldn’t move."
+  ask_about(tab, :reprieve)
+  expect signs(tab) == ["stay 3", "go 2"]
+}
+
+test "a door's forecast counts all that she holds, with the answers that her town gave" {
+  (asked, town, stay, go, question, line) = each<(List<Reason>, Reason, Int, Int, Reason, Text)>(
+    (
+      [:hands_fine, :boats_need_me, :papa_covers],
+      :atlas,
+      0,
+      3,
+      :tremor,
+      "The vane would show stay 4, go 3. She would be staying.",
+    ),
+    (asking_for_help[..4], :tablets, 3, 5, :irene_helps, "The vane would show stay 0, go 5."),
+    (asking_for_help[..4], :atlas, 0, 5, :irene_helps, "The vane wouldn’t move."),
+  )
+  tab = open_after(asked, town: [town])
+  expect signs(tab) == ["stay {stay}", "go {go}"]
+  expect forecast_at_door(tab, question) == line
+}
+
+test "a door gives both outcomes if the answer matters, and the vane then shows one of them" {
+  (town, stay) = each((Reason.atlas, "stay 3"), (Reason.nobody_else, "stay 1"))
+  tab = open_after(asking_rui[..7], town: [town])
+  expect signs(tab) == ["stay 3", "go 6"]
+  expect forecast_at_door(tab, :nobody_else)
+    == "It depends on the answer. The vane might not move. Or it might show stay 1, go 6."
+  ask_about(tab, :nobody_else)
+  expect signs(tab) == [stay, "go 6"]
+}
+
+test "on a phone, every forecast is whole and under its hint, and looking at them is free" {
+  set_time_limit(120s)
+  (asked, left, stay, questions) = each<(List<Reason>, Int, Int, Int)>(
+    ([], 14, 3, 5),
+    ([:hands_fine, :tremor, :boats_need_me], 11, 4, 6),  // The doctor's is of the longest kind.
+  )
+  tab = open_after(asked, town: [:atlas])
+  tab.set_frame_rate(4)
+  tab.set_reduced_motion(true)
+  tab.resize(390, 800)
+  save = tab.stored(:local, "week")
+  var seen = 0
+  for person in Person.all {
+    if tab.is_disabled("Visit {person.title}") { continue }
+    tab.click("Visit {person.title}")
+    expect not tab.overflows_horizontally(css("html, .journal, .question, .forecast"))
+    for at in 1..=tab.count(css(".question")) {
+      question = ".scene > :nth-child({at} of .question)"
+      [button, hint, line] = tab.bounding_boxes(css("{question}, {question} > [id]"))
+        else panic("a question has a hint and a forecast")
+      expect line.y >= hint.y + hint.height and line.y + line.height <= button.y + button.height
+      expect 0.0 <= line.x and line.x + line.width <= 390.0 and line.height >= 18.0
+      expect tab.texts(css("{question} .forecast"))[0].contains("The vane ")
+      seen += 1
+    }
+
+    expect signs(tab) == ["stay {stay}", "go 3"]
+    tab.click("Visit someone else")
+  }
+
+  expect seen == questions and tab.is_visible("{left} errands left")
+  expect signs(tab) == ["stay {stay}", "go 3"] and tab.stored(:local, "week") == save
 }

@@ -77,6 +77,9 @@ view Rules(on.close) {
         "Only the motives in the top row pull on the weathervane, each by its dots, and only while they stand. On Friday night she goes if going outweighs staying. On a tie, she stays."
       </p>
       <p>
+        "Each question has a forecast of where it would leave the vane, looking just that one question ahead, and gives two if it depends on the answer."
+      </p>
+      <p>
         "An answer may confirm a fear, as well as lay one to rest. Towns differ in which answers do, so what she’s told this week may not be so in another."
       </p>
       <p>"What she has heard matters. The order in which she heard it never does."</p>

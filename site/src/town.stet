@@ -44,7 +44,8 @@ const most_second_answers = 3
 
 // A town is given by the questions that get their second answer there. They're kept in one order,
 // so that a town can't be written in two ways.
-pub type Town = List<Reason> where it.size <= most_second_answers and it == uncertain.filter(one => it.has(one))
+pub type Town = List<Reason>
+  where it.size <= most_second_answers and it == uncertain.filter(one => it.has(one))
 
 pub fn answer_in(town: Town, question: Reason) -> Reason {
   claim question_of(result) == question_of(question)
