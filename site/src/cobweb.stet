@@ -1,5 +1,6 @@
 // The web of reasons: threads in SVG, with a card in HTML over each knot.
 import ./argument { Status }
+import ./forecast { forecast }
 import ./game
 import ./layout
 import ./portraits { Portrait }
@@ -77,7 +78,8 @@ view LooseEnd(reason: Reason) {
 
   // This is about her next errand. It names the hour, since a conversation's clock is one behind.
   live hint = if @is_in {
-    "Ask {@person.title}: “{conversation(reason).question}”"
+    ahead = forecast(game.played, reason).in_words(game.mind)
+    "Ask {@person.title}: “{conversation(reason).question}” {ahead}"
   } else {
     "{@person.title} would know, but not in the {game.played.hour().name}. {@person.excuse}."
   }
