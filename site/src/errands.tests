@@ -149,12 +149,29 @@ test "a tab that's behind can't repeat a question, wake Papa or add a fifteenth 
 }
 
 test "a tab that's behind adds its errand to the other's, and doesn't erase it" {
+  tab = open_after([:hands_fine])
+  tab.click("Visit Mama")
+  expect tab.texts(css(".forecast")) == ["The vane would show stay 0, go 5."]
+  elsewhere = json.encode(week_of([:hands_fine, :irene_helps], town: [:atlas]))
+  tab.store(:local, "week", elsewhere, is_heard: false)
+  tab.click("What’s out there, Mama?")
+  expect tab.stored(:local, "week")
+    == `{"asked":["hands_fine","irene_helps","see_the_world"],"town":["atlas"]}`
+  expect tab.texts(css(".host h2")) == ["Mama"] and tab.is_visible("11 errands left")
+  expect signs(tab) == ["stay 0", "go 5"]
+}
+
+test "a tab that's behind catches up, and spends no errand on a forecast that's no longer true" {
   tab = open_tab("/")
   tab.click("Visit Mama")
-  tab.store(:local, "week", json.encode(week_of([:hands_fine], town: [:atlas])), is_heard: false)
+  expect tab.texts(css(".forecast")) == ["The vane would show stay 3, go 5. She would be leaving."]
+  elsewhere = json.encode(week_of([:hands_fine], town: [:atlas]))
+  tab.store(:local, "week", elsewhere, is_heard: false)
   tab.click("What’s out there, Mama?")
-  expect tab.stored(:local, "week") == `{"asked":["hands_fine","see_the_world"],"town":["atlas"]}`
-  expect tab.texts(css(".host h2")) == ["Mama"] and tab.is_visible("12 errands left")
+  expect tab.stored(:local, "week") == elsewhere and tab.is_visible("13 errands left")
+  expect forecast_at_door(tab, :see_the_world) == "The vane would show stay 0, go 5."
+  ask_about(tab, :see_the_world)
+  expect signs(tab) == ["stay 0", "go 5"]
 }
 
 test "a conversation ends if another tab goes back to Monday" {

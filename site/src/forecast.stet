@@ -23,6 +23,12 @@ pub fn forecast(played: Week, question: Reason) -> Forecast {
   Forecast { usual, otherwise: if second == usual { none } else { second } }
 }
 
+// Another tab may have changed the week since the forecast was shown. An errand can't be taken back,
+// so none is spent on a promise that no longer holds.
+pub fn ask_as_forecast(edit played: Week, question: Reason, promised: Forecast) -> Bool {
+  forecast(played, question) == promised and played.ask(question)
+}
+
 pub fn Forecast.in_words(self, mind: Mind) -> Text {
   now = reading_of(mind)
   other = @otherwise else return promise(@usual, now)

@@ -1,6 +1,7 @@
 // The state of the page: the week, which is saved, and where in town the player is.
 import random
 import storage
+import ./forecast { ask_as_forecast, forecast }
 import ./mind { Mind }
 import ./reasons { Reason }
 import ./town { Person, draw, lots }
@@ -55,7 +56,9 @@ pub fn visit(person: Person) { show(:doorstep(person)) }
 pub fn leave() { show(:street) }
 
 pub fn ask(question: Reason) {
-  if @saved.change(it => it.ask(question)) and @played.heard().last() is some(answer) {
+  promised = forecast(@played, question)
+  if @saved.change(it => ask_as_forecast(edit it, question, promised))
+      and @played.heard().last() is some(answer) {
     show(:talking(answer))
   }
 }
