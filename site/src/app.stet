@@ -38,6 +38,7 @@ view Page() {
     </div>
     <CloserLook/>
     <toasts.ToastList/>
-    <tooltips.Tooltips/>
+    // An open tip keeps its words, so this closes one whose forecast is out of date.
+    <tooltips.Tooltips key={game.played.heard()}/>
   </main>
 }
