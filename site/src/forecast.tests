@@ -1,6 +1,6 @@
 import ./reasons { question_of }
 import ./town { Town }
-import ./weeks { asking_for_help, asking_rui, asking_whose_dream, town_from, week_of }
+import ./weeks { asking_for_help, asking_rui, asking_whose_dream, town_from, week_from, week_of }
 
 fn said(asked: [Reason], question: Reason, town: Town = [:atlas]) -> Text {
   played = week_of(asked, town: town)
@@ -76,17 +76,26 @@ fn readings_by_asking(played: Week, question: Reason) -> Set<Reading> {
   found
 }
 
-test "a forecast has just the readings that asking gives in the towns that she could be in" {
-  (asked, town) = each<(List<Reason>, Town)>(
-    (three_asked, [:courting, :tablets, :cottage]),
-    (three_asked, [:courting, :tablets, :atlas]),
-    (asking_whose_dream[..6], [:atlas]),
-  )
-  played = week_of(asked, town: town)
+fn expect_exact_forecasts(played: Week) {
   for question in Reason.all.filter(it => played.can_ask(it)) {
     told = forecast(played, question)
     found = readings_by_asking(played, question)
     expect found.has(told.usual) and found.has(told.otherwise else told.usual)
     expect found.size == if told.otherwise is none { 1 } else { 2 }
   }
+}
+
+test "a forecast has just the readings that asking gives in the towns that she could be in" {
+  (asked, town) = each<(List<Reason>, Town)>(
+    (three_asked, [:courting, :tablets, :cottage]),
+    (three_asked, [:courting, :tablets, :atlas]),
+    (asking_whose_dream[..6], [:atlas]),
+  )
+  expect_exact_forecasts(week_of(asked, town: town))
+}
+
+test "so does every forecast, at any hour of any week" (picks: [u8; 14], bits: u8, errand: u8) {
+  town = town_from(bits)
+  asked = week_from(picks, town: town).asked
+  expect_exact_forecasts(week_of(asked[..Int(errand) % 14], town: town))
 }

@@ -40,12 +40,10 @@ pub table teller(reason: Reason) -> Person {
 }
 
 const uncertain: List<Reason> = [:nobody_else, :courting, :tablets, :cottage, :signed, :atlas]
-const most_second_answers = 3
 
 // A town is given by the questions that get their second answer there. They're kept in one order,
 // so that a town can't be written in two ways.
-pub type Town = List<Reason>
-  where it.size <= most_second_answers and it == uncertain.filter(one => it.has(one))
+pub type Town = List<Reason> where it.size <= 3 and it == uncertain.filter(one => it.has(one))
 
 pub fn answer_in(town: Town, question: Reason) -> Reason {
   claim question_of(result) == question_of(question)
@@ -54,10 +52,21 @@ pub fn answer_in(town: Town, question: Reason) -> Reason {
   if town.has(question) and second_answer(question) is some(second) { second } else { question }
 }
 
-// A question's second answer, unless she has already heard as many of those as a town can have.
+// A question's second answer, unless she has already heard the three that a town has room for.
 pub fn second_to_fear(question: Reason, heard: [Reason]) -> Reason? {
+  claim if result is some(second) { second_answer(question) == second }
+
+  // It misses no answer that's still to come, in any town that could have told her these.
+  claim every town: Town {
+    if town.has(question)
+        and not heard.has(answer_in(town, question))
+        and (every it in heard { it.is_question() or town.has(question_of(it)) }) {
+      result == answer_in(town, question)
+    }
+  }
+
   confirmed = uncertain.count(it => second_answer(it) is some(second) and heard.has(second))
-  if confirmed < most_second_answers { second_answer(question) } else { none }
+  if confirmed < 3 { second_answer(question) } else { none }
 }
 
 // The towns that can be drawn, which are all those that have a second answer.

@@ -3,7 +3,7 @@ import json { Json }
 import ./fairness { is_all_in_doubt, is_unresolved }
 import ./mind { Mind }
 import ./reasons { Reason, objections, question_of }
-import ./town { Day, Hour, Person, Town, answer_in, draw, teller }
+import ./town { Day, Hour, Person, Town, answer_in, draw, second_to_fear, teller }
 
 pub const errands_a_day = 3
 
@@ -137,6 +137,12 @@ pub fn Week.ask(edit self, reason: Reason) -> Bool {
   claim result == old @can_ask(reason)
   claim if result { @asked == old @asked + [reason] } else { identical(self, old self) }
   claim @town == old @town
+
+  // She hears the usual answer, or else the one that she had to fear.
+  claim if result {
+    @heard() == old @heard() + [reason]
+      or (second_to_fear(reason, old @heard()) is some(it) and @heard() == old @heard() + [it])
+  }
 
   if not @can_ask(reason) { return false }
   @asked.push(reason)
