@@ -37,11 +37,11 @@ Both proofs take the web as given. That the story's web has each of its 43 objec
 
 **Nothing gives away an answer that she hasn't heard.** The town is private to the week, so no view can read that field. It's proved that two weeks with the same answers have the same mind, the same questions at each door, the same people to be found and the same faces to follow, whatever their towns. It's also proved that she holds only what she heard, and that the same answers give the same decision and letter in any town and any order. That the page then looks the same is tested just before each of the six questions, and on one letter. That the shuffle replays her real answers is only tested.
 
-**A forecast is never wrong.** Once she has asked, the vane shows what it promised. It goes by the usual rules over all that she holds, one question ahead, and says if her decision would change.
+**A forecast is never wrong.** It's proved that once she has asked, her two pulls and her decision are those of the forecast, or of one of its two outcomes where it gives two. It's proved that a forecast with one outcome has the right words: both pulls if either would change, and her decision just when that would change too. The words for two outcomes are only tested, and so is that each door and each tip shows its own question's forecast, and that it fits a phone. In case another tab has changed the week, the forecast is checked again at every question.
 
-**A forecast doesn't give away the town.** Where a question's two answers would leave the vane in different places, and she could still get either, one forecast would be wrong in some towns or else tell which answer is coming. So there it gives both.
+**A forecast doesn't give away the town.** Where a question's two answers would leave the vane in different places, and she could still get either, one outcome would be wrong in some towns or else tell which answer is coming. So there it gives both: “It depends on the answer. The vane might not move. Or it might show stay 1, go 6.” It's proved that weeks with the same answers have the same forecasts, word for word, and that only the six questions ever have two outcomes, which then differ. That each outcome could really happen in some town that fits what she has heard is only tested.
 
-**Looking is free.** A forecast uses no errand, and changes neither the vane nor the saved week.
+**Looking is free.** A forecast uses no errand, and changes neither the vane nor the saved week. The compiler checks that working one out changes nothing, and that going to a door doesn't write the save. A test opens every door and reads back all three.
 
 **“A year later” judges all that the town could have told her.** It's proved that there's no such judgment until her fourteen errands are over, that it follows the usual rules, and that it has the town's answer to every question that could open there, and nothing else but her first two reasons. It's proved that the last sentence says “would have answered the same” exactly when she would have, and that a tie stays. In all 42 towns it's tested that each motive holds or falls as the story has it, that none is in doubt, and that each passage is two or three sentences with the telltale words of its town and of the answer that she sent. That the button is only under the letter, what the screen shows, and that the web and the vane stay at Friday are only tested.
 
@@ -62,6 +62,8 @@ Only the judging is proved to end and never to panic. The other proofs are about
 - Most people are out at one hour of the day. If nobody who's in has anything to tell her, she can go and find the others.
 - The order of her errands affects which questions she gets to ask, but never what she makes of the answers.
 - A face in the web is about her next errand, even while she's still in a conversation.
+- A forecast with two outcomes gives the usual answer's first. Once she has heard three second answers, no town has a fourth, so every forecast has one outcome.
+- If another tab has changed the week, and a question's forecast with it, before this one has heard, then pressing that question spends no errand. The tab catches up and goes back to the street.
 - On a phone, a conversation zooms the web to its reason, and out again when it ends.
 - When the keyboard brings the focus to a card or a face that isn't wholly in the frame, the web pans to put it in the middle, or as near as its edges allow, at the same magnification. Escape from a card's dialog counts, since it gives the focus back to the card.
 - Nothing but those two moves the player's zoom.
@@ -80,7 +82,7 @@ It's all in site/src.
 
 | Part | Files |
 |-|-|
-| The rules | argument, fairness, mind, week, letter |
+| The rules | argument, fairness, mind, week, forecast, letter |
 | The story | reasons, town, script, wording, epilogue |
 | What the views work out | changes, explain, layout, swallow |
 | The state | game |
