@@ -13,7 +13,9 @@ It's written in Stet, whose pages are experimental. This one has been tried only
 
 ## The rules
 
-**A reason stands only when every objection to it has been defeated.** It's proved, for any web of her 40 reasons, that a reason stands exactly when all the objections that she has heard to it are defeated, and is defeated exactly when one of them stands. Working that out is proved to end.
+The proofs are about what the rules work out. None reaches what the page draws, so that's only tested, for every rule below.
+
+**A reason stands only when every objection to it has been defeated.** It's proved, whichever of the 40 reasons she holds, that a reason stands exactly when all the objections that she has heard to it are defeated, and is defeated exactly when one of them stands. Working that out is proved to end.
 
 **Unresolved circles remain doubts.** It's proved that if each reason in a group is objected to from within it, and nothing that stands objects from outside, then all of them are in doubt.
 
@@ -23,35 +25,37 @@ Both proofs take the web as given. That the story's web has each of its 43 objec
 
 **She goes only if going outweighs staying.** It's proved that each side's pull is the sum of its standing motives, by the weights below, and that she goes exactly when going weighs more. So she never leaves without a standing motive to go, and never gives one up when no motive to stay stands.
 
-**The same reasons give the same decision in any order.** That's proved for the decision, for how far she leans, for each reason's status, and for the letter's text, word for word. That the page shows that same text is tested.
+**The same reasons give the same decision in any order.** That's proved for the decision, for how far she leans, for each reason's status, and for the letter's text, word for word.
 
-**Her letter never relies on a defeated reason.** It's proved that its paragraphs cite all the reasons that stand and no others, that none of them objects to another, and that it carries her decision and whether that was a tie. It's also proved that they begin with the standing motives that she follows, as her causes, and end with those that she doesn't, as the cost. Turning all that into words is only tested: a letter of each kind is read back in full, and each sentence has to have its own reason's telltale words. No check can say that a sentence means what its reason does.
+**Her letter never relies on a defeated reason.** The letter's outline is proved. It has all the reasons that stand and no others, and none of them objects to another. It has her decision, and whether that was a tie. The motives that she follows come first, and those that she gives up come last. Turning the outline into words is only tested: a letter of each kind is read back in full, and each sentence has to have a few key words of its reason. No check can say that a sentence means what its reason does.
 
-**Her sentences fit her answer.** Three reasons have a second wording. If she accepts, the closing adds that she's coming for as long as it lasts, and “I'm not good enough” that she means to try. If she declines, and has heard what the tablets cost, she says that the wage would have paid for them. It's proved that no reason's sentence has the words “coming” or “mean to try” in a letter that declines, or “would have paid” in one that accepts. It's also proved that once she has heard their price, she cites the tablets only if the wage stands. That each second wording is used when it should be is only tested, on 2,048 sets of reasons.
+**Her sentences fit her answer.** Three reasons have a second wording, and the rest read the same whichever way she answers. If she accepts, the closing adds that she's coming for as long as it lasts, and “I'm not good enough” that she means to try. If she declines, and has heard what the tablets cost, she says that the wage would have paid for them. The proof covers just three phrases: no reason's sentence has “coming” or “mean to try” in a letter that declines, or “would have paid” in one that accepts. It's also proved that once she has heard their price, she cites the tablets only if the wage stands. That each second wording is used when it should be is only tested, on 2,048 sets of reasons.
 
 **A week is fourteen conversations.** It's proved that a week has no more than that, and that until then there's always a question that she can ask. Each asks a question that's new to her, which is about a motive or else tests a reason that she holds. She can ask any such question of someone who's in, and of someone who's out only if nobody who's in has one. The list for each door has just the questions that she can ask there. What's judged is just her first two reasons and those that she has heard. The hours, who's out in each, who tells what, and that each reason has its own conversation and card are only tested.
 
-**Each week has a town,** in which one, two or three of six questions get a second answer in place of the usual one. It's proved that a drawn town has that many, that a new town differs from the last, that the same town again is the same, and that no errand changes it. That the draw is even among the 41, or the 40 that are left, is tested on every lot. That a reload and a second tab keep it is only tested.
+**Each week has a town,** in which one, two or three of six questions get a second answer in place of the usual one. It's proved that a drawn town has that many, that a new town differs from the last, that the same town again is the same, and that no errand changes it. It's only tested that each of the 41 towns is as likely as the others, and that a reload and a second tab keep the town.
 
 **In one town, a question always gets the same answer.** That's proved, for any two weeks there, and so is that she never holds both of its answers. Which six they are, who gives them, and that nothing objects to a second answer or follows from it, are only tested.
 
-**Nothing gives away an answer that she hasn't heard.** The town is private to the week, so no view can read that field. It's proved that two weeks with the same answers have the same mind, the same questions at each door, the same people to be found and the same faces to follow, whatever their towns. It's also proved that she holds only what she heard, and that the same answers give the same decision and letter in any town and any order. That the page then looks the same is tested just before each of the six questions, and on one letter. That the shuffle replays her real answers is only tested.
+**Nothing gives away an answer that she hasn't heard.** It's proved that two weeks with the same answers in the same order have the same reasons, questions, people to be found and faces to follow, whatever their towns. It's also proved that the same answers give the same decision and letter in any town and any order. No proof stops the page from looking up an answer early. That it looks the same in two towns is only tested, just before each of the six questions and on one letter, and so is that the shuffle replays her real answers. The save names the town in plain text, so a player who opens the browser's storage can read it.
 
-**A forecast is never wrong.** It's proved that once she has asked, her two pulls and her decision are those of the forecast, or of one of its two outcomes where it gives two. It's proved that a forecast with one outcome has the right words: both pulls if either would change, and her decision just when that would change too. The words for two outcomes are only tested, and so is that each door and each tip shows its own question's forecast, and that it fits a phone. In case another tab has changed the week, the forecast is checked again at every question.
+**A forecast is never wrong.** It's proved that once she has asked, the two pulls and her decision are as forecast. Where a forecast gives two outcomes, one of them comes true. The words for one outcome are proved too: they give both pulls if either would change, and her decision only if that would change. The words for two outcomes are only tested. In case another tab has changed the week, the forecast is checked again at every question.
 
-**A forecast doesn't give away the town.** Where a question's two answers would leave the vane in different places, and she could still get either, one outcome would be wrong in some towns or else tell which answer is coming. So there it gives both: “It depends on the answer. The vane might not move. Or it might show stay 1, go 6.” It's proved that weeks with the same answers have the same forecasts, word for word, and that only the six questions ever have two outcomes, which then differ. That each outcome could really happen in some town that fits what she has heard is only tested.
+**A forecast doesn't give away the town.** If she could get either of a question's two answers, and they would leave the vane in different places, it gives both outcomes: “It depends on the answer. The vane might not move. Or it might show stay 1, go 6.” It's proved that weeks with the same answers have the same forecasts, word for word, that only the six questions ever have two outcomes, and that those two differ. That each outcome could really happen in some town that fits what she has heard is only tested.
 
-**Looking is free.** A forecast uses no errand, and changes neither the vane nor the saved week. The compiler checks that working one out changes nothing, and that going to a door doesn't write the save. A test opens every door and reads back all three.
+**Looking is free.** A forecast uses no errand, and changes neither the vane nor the saved week. The compiler checks that working one out changes nothing. That going to a door is free is only tested, by opening each door on Monday morning.
 
-**“A year later” judges all that the town could have told her.** It's proved that there's no such judgment until her fourteen errands are over, that it follows the usual rules, and that it has the town's answer to every question that could open there, and nothing else but her first two reasons. It's proved that the last sentence says “would have answered the same” exactly when she would have, and that a tie stays. In all 42 towns it's tested that each motive holds or falls as the story has it, that none is in doubt, and that each passage is two or three sentences with the telltale words of its town and of the answer that she sent. That the button is only under the letter, what the screen shows, and that the web and the vane stay at Friday are only tested.
+**“A year later” judges all that the town could have told her.** It's proved that there's no such judgment until her fourteen errands are over, and that it follows the usual rules. It's proved to count just her first two reasons and the town's answer to every question that could be asked there. It's proved that the ending says “would have answered the same” exactly when she would have, and that a tie stays. In all 42 towns it's tested that each motive holds or falls as the story has it, that none is in doubt, and that each passage is two or three sentences with key words that fit its town and the answer that she sent.
 
-**A save is read only if it could have been played in its town,** with each question open and its person to be found at that hour. That's checked whenever a save is read. An older one opens in the town with no second answers, which is tested, and that town is proved never to be drawn.
+**A save is read only if it could have been played in its town,** with each question open and its person to be found at that hour. That's checked whenever a save is read. It's tested that a save from before there were towns opens in the one with no second answers. That town is proved never to be drawn.
 
-**An errand isn't taken back by accident.** It's proved that the page begins again only after its question to the player has come back with that choice, and the compiler checks that only that, asking a question and keeping a first week's town write the save. Both rest on Stet's experimental model of a page. That the dialog reports the button that was pressed, and what those three write, are only tested, as are reloading, a second tab and a damaged save.
+**An errand isn't taken back by accident.** It's proved that the week begins again only after “Go back to Monday?” has been answered with that choice. The compiler checks that just three things write the save: beginning again, asking a question, and saving a first week's town. Both checks rest on Stet's experimental model of a page. That the dialog reports the button that was pressed, and what those three write, are only tested, as are reloading, a second tab and a damaged save.
 
-**The page explains itself truly.** It's proved that a card's two lists have just the reasons that she holds against it, and those that it objects to. It's proved that each topic in “Her reasons” has just those that she holds on it. It's proved that a list of changes has every reason whose status changed, has a new one that doesn't stand, and gives no wrong status. The wording, and that a conversation compares the right two minds, are only tested.
+**The page explains itself truly.** It's proved that a card's two lists have just the reasons that she holds against it, and those that it objects to. It's proved that each topic in “Her reasons” has just those that she holds on it. It's proved that the changes listed after a conversation include every reason whose status changed, and the new reason if it doesn't stand, each with its right status. The wording is only tested, and so is that a conversation's changes go from just before its answer to just after.
 
-Only the judging is proved to end and never to panic. The other proofs are about calls that return. No proof reaches what the page draws, so tests read back the cards, the threads, the vane, the letter and the replay. Another tries fifty shapes of window, and checks that nothing covers a card, and that “Her reasons” doesn't cover the vane. Others Tab through a zoomed web, read the page with its print styles on, and change the motion setting. Tests don't see colors, animations or sheets of paper, so these were only tried by hand: that the printed letter is dark on white, is whole while it's still appearing and runs over several sheets, and that Tab works while the web is gliding. The scenery has no check.
+Only working out which reasons stand is proved to end and never to crash. The other proofs hold whenever the code finishes.
+
+Tests read back the cards, the threads, the vane, the forecasts at the doors and in the tips, the letter, the replay and “A year later”. One checks that forecasts fit a phone. Another tries fifty shapes of window, and checks that nothing covers a card, and that “Her reasons” doesn't cover the vane. Others Tab through a zoomed web, read the page with its print styles on, and change the motion setting. Tests don't see colors, animations or sheets of paper, so these were only tried by hand: that the printed letter is dark on white, is whole while it's still appearing and runs over several sheets, and that Tab works while the web is gliding. The scenery has no check.
 
 ## What the brief left open
 
