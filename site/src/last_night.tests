@@ -3,8 +3,8 @@ import ./argument { Status }
 import ./playing { ask_about, listed, open_after, signs }
 import ./reasons { objections }
 import ./weeks {
-  going_anyway, leaving, price_unheard, staying, wage_forgone, wage_lost, wage_taken, week_from,
-  week_of,
+  going_anyway, grieving, leaving, price_unheard, staying, wage_forgone, wage_lost, wage_taken,
+  week_from, week_of,
 }
 
 with test_tabs
@@ -125,6 +125,32 @@ test "when she declines, she doesn't speak of coming, or of a price that she nev
     expect signs(tab) == ["stay 2", "go 2"]
     expect_sentence(tab, :tablets, "There are new tablets that can keep him steady for years.")
   }
+}
+
+test "when she accepts, she knows that grief will follow her" {
+  tab = open_after(grieving + [:good_wage], town: [:courting, :tablets, :atlas])
+  expect signs(tab) == ["stay 0", "go 1"] and tab.has_text(css(".letter"), "I accept the post.")
+  expect_sentence(
+    tab,
+    :running_away,
+    "I buried my mother last winter, and I know that grief will follow me aboard.",
+  )
+}
+
+test "when she declines, grief would only follow her" {
+  tab = open_after(grieving + [:nobody_else], town: [:courting, :tablets, :atlas])
+  expect signs(tab) == ["stay 2", "go 0"] and tab.has_text(css(".letter"), "I must decline")
+  expect_sentence(
+    tab,
+    :running_away,
+    "I buried my mother last winter, and grief would only follow me aboard.",
+  )
+}
+
+test "once she knows that she isn't running from grief, her acceptance leaves it out" {
+  tab = open_after(grieving + [:always_wanted], town: [:courting, :tablets, :atlas])
+  expect signs(tab) == ["stay 0", "go 2"] and tab.has_text(css(".letter"), "I accept the post.")
+  expect not tab.has_text(css(".letter"), "grief")
 }
 
 // These words are one whole sentence of the letter, light this reason's card, and get copied.

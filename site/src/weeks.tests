@@ -75,6 +75,13 @@ pub const price_unheard: List<Reason> = [
   :nobody_else, :papa_covers, :closing, :running_away, :bia_wrong, :tablets, :always_wanted,
 ]
 
+// In the town [:courting, :tablets, :atlas], her last question decides the week and whether her
+// grief stands.
+pub const grieving: List<Reason> = [
+  :closing, :boats_need_me, :see_the_world, :not_good_enough, :running_away, :hands_fine, :reprieve,
+  :minister_gone, :irene_helps, :signed, :in_love, :papa_covers, :engaged,
+]
+
 // The last question here may get a second answer.
 pub const asking_rui: List<Reason> = [
   :see_the_world, :in_love, :boats_need_me, :engaged, :good_wage, :bia_wrong, :hands_fine,
