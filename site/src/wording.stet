@@ -75,6 +75,11 @@ pub fn sentence(reason: Reason, letter: Letter) -> Str {
 
   claim if letter.decision == :go { not result.contains("would have paid") }
 
+  // Once she accepts, her voyage is no longer something that "would" happen. Only her rent is,
+  // since she has it by hearsay. Once she declines, nothing "will" follow her on it.
+  claim if letter.decision == :go and result.contains("would") { reason is :high_rent | :cottage }
+  claim if letter.decision == :stay { not result.contains("will follow") }
+
   match (reason, letter.decision) {
     (:closing, :go) => "The newspaper says that your observatory is to close, so I am coming for as long as it lasts."
     (:not_good_enough, :go) =>
