@@ -29,7 +29,7 @@ Both proofs take the web as given. That the story's web has each of its 43 objec
 
 **Her letter never relies on a defeated reason.** The letter's outline is proved. It has all the reasons that stand and no others, and none of them objects to another. It has her decision, and whether that was a tie. The motives that she follows come first, and those that she gives up come last. Turning the outline into words is only tested: a letter of each kind is read back in full, and each sentence has to have a few key words of its reason. No check can say that a sentence means what its reason does.
 
-**Her sentences fit her answer.** Three reasons have a second wording, and the rest read the same whichever way she answers. If she accepts, the closing adds that she's coming for as long as it lasts, and “I'm not good enough” that she means to try. If she declines, and has heard what the tablets cost, she says that the wage would have paid for them. The proof covers just three phrases: no reason's sentence has “coming” or “mean to try” in a letter that declines, or “would have paid” in one that accepts. It's also proved that once she has heard their price, she cites the tablets only if the wage stands. That each second wording is used when it should be is only tested, on 2,048 sets of reasons.
+**Her sentences fit her answer.** Four reasons have a second wording, and the rest read the same whichever way she answers. If she accepts, the closing adds that she's coming for as long as it lasts, “I'm not good enough” adds that she means to try, and she knows that grief “will follow” her, where otherwise it “would only follow”. If she declines, and has heard what the tablets cost, she says that the wage would have paid for them. The proof covers just a few phrases. In a letter that declines, no reason's sentence has “coming”, “mean to try” or “will follow”. In one that accepts, none has “would have paid”, and only the two on her rent have “would” at all. It's also proved that once she has heard their price, she cites the tablets only if the wage stands. That each second wording is used when it should be is only tested, on 4,096 sets of reasons.
 
 **A week is fourteen conversations.** It's proved that a week has no more than that, and that until then there's always a question that she can ask. Each asks a question that's new to her, which is about a motive or else tests a reason that she holds. She can ask any such question of someone who's in, and of someone who's out only if nobody who's in has one. The list for each door has just the questions that she can ask there. What's judged is just her first two reasons and those that she has heard. The hours, who's out in each, who tells what, and that each reason has its own conversation and card are only tested.
 

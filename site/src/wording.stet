@@ -66,7 +66,7 @@ pub proof fn same_answers_same_words(one: Week, other: Week) {
   same_reasons_same_letter(first_reasons + one.heard(), first_reasons + other.heard())
 }
 
-// Three reasons have a second wording, since the usual one would argue with her answer.
+// Four reasons have a second wording, since the usual one would argue with her answer.
 pub fn sentence(reason: Reason, letter: Letter) -> Str {
   // A letter that declines never speaks of coming, nor one that accepts of a wage forgone.
   claim if letter.decision == :stay {
@@ -84,6 +84,8 @@ pub fn sentence(reason: Reason, letter: Letter) -> Str {
     (:closing, :go) => "The newspaper says that your observatory is to close, so I am coming for as long as it lasts."
     (:not_good_enough, :go) =>
       "I have no diploma, and I do not believe I am equal to the post, but I mean to try."
+    (:running_away, :go) =>
+      "I buried my mother last winter, and I know that grief will follow me aboard."
     (:tablets, :stay) if letter.has_priced_tablets => "There are new tablets that could keep him steady for years, and your wage would have paid for them."
     else => usual_sentence(reason)
   }

@@ -76,11 +76,12 @@ test "a sentence that refers back comes right after the one that it means, whate
   }
 }
 
-// Between them, these make each of three sentences stand, fall, be in doubt or go unheard, under
-// either answer or a tie, with the price of the tablets heard or not.
+// Between them, these make each of three sentences stand, fall, be in doubt or go unheard, and the
+// one on grief stand or go unheard. That's under either answer or a tie, with the price of the
+// tablets heard or not.
 const bearing_on_wording: List<Reason> = [
   :closing, :not_good_enough, :tablets, :tablets_dear, :good_wage, :high_rent, :reprieve,
-  :barograph, :see_the_world, :in_love, :real_work,
+  :barograph, :see_the_world, :in_love, :real_work, :running_away,
 ]
 
 test "whatever she has heard, each sentence fits her answer" {
@@ -104,6 +105,13 @@ test "whatever she has heard, each sentence fits her answer" {
       accepts,
       "equal to the post.",
       "equal to the post, but I mean to try.",
+    )
+    expect_ending(
+      text,
+      mind.stands(:running_away),
+      accepts,
+      "and grief would only follow me aboard.",
+      "and I know that grief will follow me aboard.",
     )
     expect_ending(
       text,
