@@ -1,0 +1,88 @@
+import test_tabs { BrowserTab, css, wait }
+import ./letter { write }
+import ./playing { open_after }
+import ./reasons { Reason }
+import ./weeks { going_anyway, week_of }
+import ./wording
+
+with test_tabs
+
+// Opens her letter, and waits until she has written it all.
+fn open_letter(width: Int, height: Int) -> BrowserTab {
+  tab = open_after(going_anyway, town: [:atlas])
+  tab.set_frame_rate(2)
+  tab.resize(width, height)
+  wait(5s)
+  tab
+}
+
+fn words_for(reason: Reason) -> Text {
+  wording.sentence(reason, write(week_of(going_anyway, town: [:atlas]).mind()))
+}
+
+fn sentence_on(reason: Reason) -> Text { css(".sentence", text: words_for(reason)) }
+
+fn expect_chosen(tab: BrowserTab, chosen: Reason?) {
+  reasons = Reason.all.filter(it => it == chosen)
+  expect tab.texts(css(".lit .label")) == reasons.map(it => "{it.label}")
+}
+
+test "a sentence's card stays lit through more taps, and while a finger scrolls the letter" {
+  set_time_limit(120s)
+  tab = open_letter(390, 800)
+  for _ in 0..3 {
+    tab.tap(sentence_on(:see_the_world))
+    wait(1s)
+    expect_chosen(tab, :see_the_world)
+  }
+
+  // A paragraph is a plain box, and the last line of this one begins within its sentence.
+  boats = ".letter p:nth-last-child(3)"
+  expect tab.has_text(css(boats), "Thirty boats put to sea")
+  last_line = tab.bounding_box(css(boats)).height - 10.0
+  tab.finger_down(css(boats), 10.0, last_line)
+  before = tab.bounding_box(css(".letter")).y
+  tab.finger_move(css(boats), 10.0, last_line - 60.0)
+  tab.finger_up()
+  expect tab.bounding_box(css(".letter")).y < before
+  expect_chosen(tab, :see_the_world)
+
+  tab.tap(sentence_on(:boats_need_me))
+  expect_chosen(tab, :boats_need_me)
+  tab.tap(css(".signature"))
+  expect_chosen(tab, none)
+}
+
+test "Tab lights each sentence's card while the letter scrolls under a resting mouse" {
+  set_time_limit(120s)
+  tab = open_letter(1280, 720)
+  tab.click(sentence_on(:hands_fine))
+  before = tab.bounding_box(css(".letter")).y
+  for reason in [
+    Reason.tablets,
+    :closing,
+    :minister_gone,
+    :not_good_enough,
+    :engaged,
+    :lobo_jilted,
+    :boats_need_me,
+  ] {
+    tab.press("tab")
+    wait(1s)
+    expect tab.is_focused(sentence_on(reason))
+    expect_chosen(tab, reason)
+  }
+
+  expect tab.bounding_box(css(".letter")).y < before
+}
+
+test "when the mouse moves off the letter, the sentence that has the focus is chosen again" {
+  set_time_limit(120s)
+  tab = open_letter(1280, 720)
+  tab.focus(sentence_on(:boats_need_me))
+  tab.hover(sentence_on(:engaged))
+  expect_chosen(tab, :engaged)
+  expect tab.is_focused(sentence_on(:boats_need_me))
+  tab.hover(css(".sky"))
+  expect_chosen(tab, :boats_need_me)
+}
