@@ -1,3 +1,4 @@
+import random
 import test_tabs { BrowserTab, css, wait }
 import ./letter { write }
 import ./playing { open_after }
@@ -22,8 +23,8 @@ fn words_for(reason: Reason) -> Text {
 
 fn sentence_on(reason: Reason) -> Text { css(".sentence", text: words_for(reason)) }
 
-fn expect_chosen(tab: BrowserTab, chosen: Reason?) {
-  reasons = Reason.all.filter(it => it == chosen)
+fn expect_chosen(tab: BrowserTab, expected: Reason?) {
+  reasons = Reason.all.filter(it => it == expected)
   expect tab.texts(css(".lit .label")) == reasons.map(it => "{it.label}")
 }
 
@@ -85,4 +86,62 @@ test "when the mouse moves off the letter, the sentence that has the focus is ch
   expect tab.is_focused(sentence_on(:boats_need_me))
   tab.hover(css(".sky"))
   expect_chosen(tab, :boats_need_me)
+}
+
+type Step = tap | tab | shift_tab | mouse_onto | mouse_off | wheel | swipe | tap_signature
+
+test "by any mix of finger, keyboard and mouse, the last sentence chosen is the one that's lit" {
+  set_time_limit(120s)
+  (width, height, seed) = each((1280, 720, 1), (1366, 650, 2), (390, 800, 3), (600, 960, 4))
+  tab = open_letter(width, height)
+  cited = write(week_of(going_anyway, town: [:atlas]).mind()).paragraphs.flat_map(it => it.reasons)
+  var chance = random.new(seed)
+  var expected: Reason? = none, with_focus: Reason? = none, last_moved_onto: Reason? = none
+  var did_mouse_choose = false
+  for _ in 0..60 {
+    reason = cited[chance.below(cited.size)]
+    distance = F64(chance.below(240) - 120)
+    step = Step.all[chance.below(Step.all.size)]
+    match step {
+      :tap => {
+        tab.tap(sentence_on(reason))
+        (expected, with_focus, did_mouse_choose) = (reason, reason, false)
+      }
+      :tab | :shift_tab => {
+        if with_focus is none {
+          tab.focus(css(if step == :tab { "#scene" } else { ".primary" }))
+        }
+
+        tab.press(if step == :tab { "tab" } else { "shift+tab" })
+        with_focus = cited.first_where(it => tab.is_focused(sentence_on(it)))
+        if with_focus is not none or not did_mouse_choose {
+          (expected, did_mouse_choose) = (with_focus, false)
+        }
+      }
+      :mouse_onto | :wheel => {
+        if reason == last_moved_onto { tab.hover(css(".sky")) }
+        tab.hover(sentence_on(reason))
+        if step == :wheel { tab.scroll_by(sentence_on(reason), 0.0, distance) }
+        (expected, last_moved_onto, did_mouse_choose) = (reason, reason, true)
+      }
+      :mouse_off => {
+        tab.hover(css(".sky"))
+        if did_mouse_choose { expected = with_focus }
+        (last_moved_onto, did_mouse_choose) = (none, false)
+      }
+      :swipe => {
+        tab.finger_down(css(".journal"), 150.0, 200.0)
+        tab.finger_move(css(".journal"), 150.0, if distance < 0.0 { 100.0 } else { 300.0 })
+        tab.finger_up()
+      }
+      :tap_signature => {
+        tab.tap(css(".signature"))
+        (expected, with_focus, did_mouse_choose) = (none, none, false)
+      }
+    }
+
+    wait(1s)
+    expect_chosen(tab, expected)
+    expect tab.texts(css(".sentence:focus")) == cited.filter(it => it == with_focus).map(words_for)
+  }
 }
