@@ -2,7 +2,7 @@
 
 Marta has a job offer overseas and five days to answer. You choose her fourteen errands: pick someone who's in, and one question to ask them. Each answer hangs a reason in the web under her weathervane, where it may defeat or rescue others. There are 32 questions, so no week has time for them all. Six of them may confirm what she feared, and which ones do depends on the town. Each question has a forecast of where it would leave the vane, at the door and in its face's tip.
 
-Click a card to see why it stands or doesn't, or a face in the web to go to that person. “Her reasons” lists the cards in ordinary type. On Friday night she writes her letter. Point at a sentence, tap it or reach it with Tab to light its card. You can then copy it, print it, watch the same week again in a shuffled order, or see her a year later. The week is saved in the browser.
+Click a card to see why it stands or doesn't, or a face in the web to go to that person. “Her reasons” lists the cards in ordinary type. On Friday night she writes her letter. Move the mouse onto a sentence, tap it or reach it with Tab to highlight it and light its card. You can then copy it, print it, watch the same week again in a shuffled order, or see her a year later. The week is saved in the browser.
 
 It's written in Stet, whose pages are experimental. This one has been tried only in Chromium.
 
@@ -53,6 +53,8 @@ Both proofs take the web as given. That the story's web has each of its 43 objec
 
 **The page explains itself truly.** It's proved that a card's two lists have just the reasons that she holds against it, and those that it objects to. It's proved that each topic in “Her reasons” has just those that she holds on it. It's proved that the changes listed after a conversation include every reason whose status changed, and the new reason if it doesn't stand, each with its right status. The wording is only tested, and so is that a conversation's changes go from just before its answer to just after.
 
+**A card is lit exactly when its sentence is highlighted,** and that's the last sentence chosen by a tap, the keyboard or moving the mouse onto it. Scrolling chooses nothing. When the mouse moves off the sentence that it chose, the one that has the focus, if any, is chosen again. A tap on the signature puts the light out. This is only tested, with drawn mixes of those steps in four windows.
+
 Only working out which reasons stand is proved to end and never to crash. The other proofs hold whenever the code finishes.
 
 Tests read back the cards, the threads, the vane, the forecasts at the doors and in the tips, the letter, the replay and “A year later”. One checks that forecasts fit a phone. Another tries fifty shapes of window, and checks that nothing covers a card, and that “Her reasons” doesn't cover the vane. Others Tab through a zoomed web, read the page with its print styles on, and change the motion setting. Tests don't see colors, animations or sheets of paper, so these were only tried by hand: that the printed letter is dark on white, is whole while it's still appearing and runs over several sheets, and that Tab works while the web is gliding. The scenery has no check.
@@ -68,6 +70,7 @@ Tests read back the cards, the threads, the vane, the forecasts at the doors and
 - A face in the web is about her next errand, even while she's still in a conversation.
 - A forecast with two outcomes gives the usual answer's first. Once she has heard three second answers, no town has a fourth, so every forecast has one outcome.
 - If another tab has changed the week, and a question's forecast with it, before this one has heard, then pressing that question spends no errand. The tab catches up and goes back to the street.
+- A mouse that stirs within the sentence that it was already on doesn't take the choice back from Tab. If scrolling has brought another sentence under it, its next move chooses that one. A click counts as a tap, and a pen as a mouse.
 - On a phone, a conversation zooms the web to its reason, and out again when it ends.
 - When the keyboard brings the focus to a card or a face that isn't wholly in the frame, the web pans to put it in the middle, or as near as its edges allow, at the same magnification. Escape from a card's dialog counts, since it gives the focus back to the card.
 - Nothing but those two moves the player's zoom.
@@ -89,7 +92,7 @@ It's all in site/src.
 | The rules | argument, fairness, mind, week, forecast, letter |
 | The story | reasons, town, script, wording, epilogue |
 | What the views work out | changes, explain, layout, swallow |
-| The state | game |
+| The state | game, pointing |
 | The views | app, and the rest |
 
 The page uses Stet's look, icons, dialog, toasts, tooltips and extra/zoomable. Four parts that might have fitted were left. extra/tree_view can't show circles, or a reason that objects to two others. extra/panes would add a divider between the story and the web, which zooming makes needless. widgets/menus would hide what are only three buttons. dialog.confirm has two answers, and going back to Monday needs three, so that's a plain AlertDialog.

@@ -7,6 +7,7 @@ import ./errands { Doorstep, Street, Talk }
 import ./game
 import ./last_night { LastNight }
 import ./menu { Menu }
+import ./pointing
 import ./replay { Replay }
 import ./sky { Sky }
 import ./year_later { YearLater }
@@ -18,7 +19,11 @@ claim before game.begin_again(beginning) { menu.ask_how_to_begin returned some(b
 claim never uses Storage.set except [game.keep_town, game.ask, game.begin_again]
 
 view Page() {
-  <main class="game light">
+  <main
+    class="game light"
+    on.pointermove={pointing.move_mouse(event, none)}
+    on.pointerleave={pointing.leave_window(event)}
+  >
     <div class="journal" id="journal">
       <h1>"Should Marta Leave Town"</h1>
       <Calendar/>

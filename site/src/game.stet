@@ -3,6 +3,7 @@ import random
 import storage
 import ./forecast { ask_as_forecast, forecast }
 import ./mind { Mind }
+import ./pointing
 import ./reasons { Reason }
 import ./town { Person, draw, lots }
 import ./week { Beginning, Week }
@@ -26,9 +27,6 @@ pub var scene = Scene.street
 // The reason that the player is taking a closer look at.
 pub var examined: Reason? = none
 
-// The reason whose sentence in the letter is under the pointer, or has the focus.
-var pointed_at: Reason? = none
-
 pub live played = @saved.value
 pub live is_save_unreadable = @saved.is_unreadable
 
@@ -38,7 +36,7 @@ live heard: List<Reason> = if @scene is :replay(so_far) { so_far } else { @playe
 pub live mind = week.mind_after(@heard)
 pub live loose_ends = @played.loose_ends()
 pub live newest: Reason? = @heard.last()
-pub live lit: Reason? = if @scene is :talking(reason) { reason } else { @pointed_at }
+pub live lit: Reason? = if @scene is :talking(reason) { reason } else { pointing.chosen }
 
 // The clock doesn't move on until she has left the conversation.
 pub live errand = @played.asked.size - if @scene is :talking(_) { 1 } else { 0 }
@@ -93,13 +91,11 @@ pub fn examine(reason: Reason?) {
   if reason is not none { Window.focus("examined") }
 }
 
-pub fn point_at(reason: Reason?) { @pointed_at = reason }
-
 // The button that was pressed goes with the old scene, so the new one's heading takes the focus.
 fn show(next: Scene) {
   @scene = next
   @examined = none
-  @pointed_at = none
+  pointing.choose(none)
   Window.scroll("journal", 0, 0)
   Window.focus("scene")
 }

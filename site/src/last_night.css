@@ -14,14 +14,14 @@
 .letter p { margin: 0; font-style: italic; line-height: 1.32; animation: ink 0.9s backwards }
 .dateline { font-size: 0.9rem; text-align: end }
 .signature { font-size: 1.45rem; text-align: end; rotate: -3deg }
-.sentence:is(:hover, :focus) { background: #ffe9b8 }
+.chosen { background: #ffe9b8 }
 
 @keyframes ink { from { opacity: 0; filter: blur(2px) } }
 
 @media print {
   .letter { margin: 0; border: 0; background: none; box-shadow: none }
   .signature { justify-self: end }
-  .sentence:is(:hover, :focus) { background: none; outline: none }
+  .sentence { background: none; outline: none }
 
   /* This overrides the animation without stopping it, so it won't start over after printing. */
   .letter p { opacity: 1 !important; filter: none !important }

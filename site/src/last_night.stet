@@ -4,6 +4,7 @@ import widgets/toasts
 import ./closer_look { Related }
 import ./game
 import ./letter { Letter, write }
+import ./pointing
 import ./reasons { Reason }
 import ./wording
 
@@ -51,11 +52,13 @@ view Sheet(written: Letter) {
         for reason in paragraph.reasons {
           <span
             class="sentence"
+            class.chosen={game.lit == reason}
             tabindex="0"
-            on.pointerenter={game.point_at(reason)}
-            on.pointerleave={game.point_at(none)}
-            on.focus={game.point_at(reason)}
-            on.blur={game.point_at(none)}
+            on.pointermove={pointing.move_mouse(event, reason)}
+            on.pointerleave={pointing.leave_sentence(event)}
+            on.mousedown={pointing.choose(reason)}
+            on.focus={pointing.choose(reason)}
+            on.blur={pointing.lose_focus()}
           >
             {wording.sentence(reason, written)}
           </span>
@@ -64,7 +67,11 @@ view Sheet(written: Letter) {
       </p>
     }
     <p style.animation-delay="{pause_ms(written.paragraphs.size)}ms">{wording.closing(written)}</p>
-    <p class="signature" style.animation-delay="{pause_ms(written.paragraphs.size + 1)}ms">
+    <p
+      class="signature"
+      on.mousedown={pointing.choose(none)}
+      style.animation-delay="{pause_ms(written.paragraphs.size + 1)}ms"
+    >
       {wording.signature}
     </p>
   </article>

@@ -26,6 +26,7 @@ fn sentence_on(reason: Reason) -> Text { css(".sentence", text: words_for(reason
 fn expect_chosen(tab: BrowserTab, expected: Reason?) {
   reasons = Reason.all.filter(it => it == expected)
   expect tab.texts(css(".lit .label")) == reasons.map(it => "{it.label}")
+  expect tab.texts(css(".chosen")) == reasons.map(words_for)
 }
 
 test "a sentence's card stays lit through more taps, and while a finger scrolls the letter" {
@@ -86,6 +87,46 @@ test "when the mouse moves off the letter, the sentence that has the focus is ch
   expect tab.is_focused(sentence_on(:boats_need_me))
   tab.hover(css(".sky"))
   expect_chosen(tab, :boats_need_me)
+}
+
+test "the mouse lets go of its sentence wherever it goes next, even after the letter has scrolled" {
+  set_time_limit(120s)
+  tab = open_letter(1280, 720)
+  tab.hover(sentence_on(:closing))
+  tab.scroll_by(sentence_on(:closing), 0.0, 100.0)
+  wait(1s)
+  expect_chosen(tab, :closing)
+  match each("card", "dialog", "outside") {
+    "card" => tab.hover("I want to see the world: standing")
+    "dialog" => {
+      tab.press_in("How she thinks", "enter")
+      tab.hover(css("dialog h2"))
+    }
+    else => tab.fire_event(css("main"), "pointerleave")
+  }
+
+  expect_chosen(tab, none)
+}
+
+test "a mouse that stirs within its sentence doesn't take the choice back from Tab, but a click does" {
+  set_time_limit(120s)
+  tab = open_letter(1280, 720)
+  tab.click(sentence_on(:see_the_world))
+  tab.press("tab")
+  tab.point_at(sentence_on(:see_the_world), 30.0, 10.0)
+  expect_chosen(tab, :hands_fine)
+  tab.click(sentence_on(:see_the_world))
+  expect_chosen(tab, :see_the_world)
+}
+
+test "nothing is still chosen when she comes back to the letter" {
+  tab = open_after(going_anyway, town: [:atlas])
+  tab.hover(sentence_on(:closing))
+  expect_chosen(tab, :closing)
+  tab.press_in("A year later", "enter")
+  expect_chosen(tab, none)
+  tab.press_in("Back to the letter", "enter")
+  expect_chosen(tab, none)
 }
 
 type Step = tap | tab | shift_tab | mouse_onto | mouse_off | wheel | swipe | tap_signature
