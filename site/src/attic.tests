@@ -60,6 +60,45 @@ fn zoom_and_press(tab: BrowserTab, buttons: [Str]) {
   }
 }
 
+test "a conversation's zoom ends with it, though a tablet was turned meanwhile" {
+  set_time_limit(120s)
+  tab = open_after([])
+  tab.set_frame_rate(4)
+  tab.resize(600, 960)
+  ask_about(tab, :hands_fine)
+  expect magnification(tab) == "2.2"
+  tab.resize(960, 600)
+  tab.click("Walk on")
+  expect magnification(tab) == "1.0"
+  ask_about(tab, :see_the_world)
+  expect magnification(tab) == "1.0"
+  tab.click("Walk on")
+  expect magnification(tab) == "1.0"
+}
+
+test "a conversation that didn't zoom leaves the player's zoom, even if the tablet is turned" {
+  set_time_limit(120s)
+  tab = open_after([])
+  tab.set_frame_rate(4)
+  tab.resize(960, 600)
+  tab.click("Zoom in")
+  expect magnification(tab) == "2.0"
+  chosen = tab.bounding_box(css(".web"))
+  ask_about(tab, :hands_fine)
+  expect magnification(tab) == "2.0" and tab.bounding_box(css(".web")) == chosen
+  is_turned = each(false, true)
+  if is_turned { tab.resize(600, 960) }
+  tab.click("Walk on")
+  expect magnification(tab) == "2.0"
+  if not is_turned { expect tab.bounding_box(css(".web")) == chosen }
+}
+
+// How many times the web is magnified, once it has stopped gliding.
+fn magnification(tab: BrowserTab) -> Text {
+  wait(1s)
+  (tab.bounding_box(css(".hanging")).width / tab.bounding_box(css(".attic")).width).to_fixed(1)
+}
+
 test "in a web that's zoomed in twice, Tab shows each card that it reaches" {
   set_time_limit(120s)
   tab = open_after(wage_lost)
