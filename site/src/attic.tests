@@ -1,4 +1,4 @@
-import test_tabs { BoundingBox, BrowserTab, css, wait }
+import test_tabs { BoundingBox, BrowserTab, css, open_tab, wait }
 import ./playing { ask_about, open_after }
 import ./weeks { leaving, wage_lost }
 import ./wording
@@ -91,6 +91,46 @@ test "a conversation that didn't zoom leaves the player's zoom, even if the tabl
   tab.click("Walk on")
   expect magnification(tab) == "2.0"
   if not is_turned { expect tab.bounding_box(css(".web")) == chosen }
+}
+
+type Parting = walk_on | face | monday | other_tab
+
+test "however a conversation ends, and on whatever screen, it undoes a zoom only if it made one" {
+  set_time_limit(120s)
+  parting = Parting.all[each(0..Parting.all.size)]
+  (first_width, first_height, zooms) = each((600, 960, true), (800, 390, true), (960, 600, false))
+  tab = open_after([])
+  tab.set_frame_rate(2)
+
+  // Two conversations run one after the other, so the first can't leave anything for the second.
+  for (question, start, end, does_zoom) in [
+    (Reason.hands_fine, (first_width, first_height), (960, 600), zooms),
+    (Reason.see_the_world, (960, 600), (first_width, first_height), false),
+  ] {
+    tab.resize(start.0, start.1)
+    tab.press_in("The web of her reasons", "0")
+    tab.click("Zoom in")
+    ask_about(tab, question)
+    expect magnification(tab) == if does_zoom { "2.2" } else { "2.0" }
+    tab.resize(end.0, end.1)
+    match parting {
+      :walk_on => tab.click("Walk on")
+      :face => {
+        tab.press_in(css(".web > :nth-child(1 of [data-tip^=Ask])"), "enter")
+        tab.click("Visit someone else")
+      }
+      :monday => begin_again(tab)
+      :other_tab => begin_again(open_tab("/"))
+    }
+
+    expect tab.is_visible("Whom should she visit?")
+    expect magnification(tab) == if does_zoom { "1.0" } else { "2.0" }
+  }
+}
+
+fn begin_again(tab: BrowserTab) {
+  tab.click("Back to Monday")
+  tab.click("The same town again")
 }
 
 // How many times the web is magnified, once it has stopped gliding.
