@@ -71,7 +71,7 @@ Tests read back the cards, the threads, the vane, the forecasts at the doors and
 - A forecast with two outcomes gives the usual answer's first. Once she has heard three second answers, no town has a fourth, so every forecast has one outcome.
 - If another tab has changed the week, and a question's forecast with it, before this one has heard, then pressing that question spends no errand. The tab catches up and goes back to the street.
 - A mouse that stirs within the sentence that it was already on doesn't take the choice back from Tab. If scrolling has brought another sentence under it, its next move chooses that one. A click counts as a tap, and a pen as a mouse.
-- On a phone, a conversation zooms the web to its reason, and out again when it ends.
+- On a small screen, a conversation zooms the web to its reason, and shows all of it when it ends, even if the screen has been turned. One that didn't zoom it leaves the player's zoom alone.
 - When the keyboard brings the focus to a card or a face that isn't wholly in the frame, the web pans to put it in the middle, or as near as its edges allow, at the same magnification. Escape from a card's dialog counts, since it gives the focus back to the card.
 - Nothing but those two moves the player's zoom.
 - A doubt makes the vane tremble. With reduced motion it points straight where she leans, and it follows that setting as soon as it changes.

@@ -9,6 +9,7 @@ import ./reasons { Reason }
 
 pub view Attic() {
   var zoom = Zoom()
+  var has_conversation_zoomed = false
   live discussed: Reason? = if game.scene is :talking(reason) { reason } else { none }
 
   // The whole web is too small to read on a phone, so each conversation zooms in on its reason
@@ -16,13 +17,15 @@ pub view Attic() {
   task follow_conversation {
     restart on @discussed
 
+    // The screen may have been turned since the last conversation began, so it isn't asked again.
+    if @has_conversation_zoomed { @zoom = Zoom() }
+    @has_conversation_zoomed = false
+
+    reason = @discussed else return
     if not Window.matches_media("(max-width: 700px), (max-height: 480px)") { return }
-    @zoom = if @discussed is some(reason) {
-      place = layout.place(reason)
-      Zoom(scale: 2.2, x: place.x / layout.width, y: (place.y - 75.0) / layout.height)
-    } else {
-      Zoom()
-    }
+    place = layout.place(reason)
+    @zoom = Zoom(scale: 2.2, x: place.x / layout.width, y: (place.y - 75.0) / layout.height)
+    @has_conversation_zoomed = true
   }
 
   // A card or a face that's out of the frame comes to its middle, or as near as the edges allow.
