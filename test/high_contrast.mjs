@@ -69,10 +69,35 @@ async function calendarShows(tab, scheme) {
   expect(kinds === "0 0 0 0 0 0 0 0 8 9 9 9 9 9", scheme, "8 marks are spent, 1 current and 5 to come");
 }
 
+// Each thing that shows its state without a word, with every state that it can be in.
+const statuses = ["standing", "defeated", "in_doubt"];
+const cardStates = statuses.flatMap(it => [`plain reason ${it}`, `plain reason ${it} lit`]);
+const signs = [
+  { errands: 8, selector: ".calendar i", states: ["", "spent", "current"] },
+  { errands: 8, selector: ".calendar i", states: ["", "spent", "spent current"] },
+  { errands: 14, selector: ".sentence", states: ["sentence", "sentence chosen"] },
+  { errands: 14, selector: ".reason[data-pull]", states: cardStates },
+  { errands: 14, selector: ".reason:not([data-pull])", states: cardStates },
+  { errands: 14, selector: ".swatch", states: statuses.map(it => `swatch ${it}`) },
+  { errands: 14, press: "Shuffle the week", selector: "figcaption span", states: ["lived", "shuffled"] },
+];
+
+async function everyStateShows(tab, scheme) {
+  for (const { errands, press, selector, states } of signs) {
+    await open(tab, scheme, errands);
+    if (press) await tab.press(press);
+    for (const pair of await lookAlikes(tab, selector, states)) {
+      expect(false, scheme, `${pair} differ, on ${selector}`);
+    }
+  }
+}
+
 if (chromium) {
   await withTab(async tab => {
     for (const scheme of ["light", "dark"]) {
-      for (const check of [pointingShows, keyShows, calendarShows]) await check(tab, scheme);
+      for (const check of [pointingShows, keyShows, calendarShows, everyStateShows]) {
+        await check(tab, scheme);
+      }
     }
   });
 } else {

@@ -101,6 +101,13 @@ class Tab {
     );
   }
 
+  press(label) {
+    return this.run(async words => {
+      [...document.querySelectorAll("button")].find(it => it.innerText.trim() === words).click();
+      await new Promise(requestAnimationFrame);
+    }, label);
+  }
+
   moveMouse(x, y) { return this.send("Input.dispatchMouseEvent", { type: "mouseMoved", x, y }); }
 
   // The brightness of each pixel, from 0 to 255, in a box and a margin round it.
