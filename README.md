@@ -7,7 +7,7 @@ Click a card to see why it stands or doesn't, or a face in the web to go to that
 It's written in Stet, whose pages are experimental. This one has been tried only in Chromium.
 
     stet run --watch    # serves it, with Node 22.15 or later
-    stet test           # checks the code and runs its tests
+    stet test           # checks the code and runs its tests, and with --scripts those in test/
     stet prove          # proves its claims
     stet release        # writes the site to site/dist
 
@@ -55,9 +55,11 @@ Both proofs take the web as given. That the story's web has each of its 43 objec
 
 **A card is lit exactly when its sentence is highlighted,** and that's the last sentence chosen by a tap, the keyboard or moving the mouse onto it. Scrolling chooses nothing. When the mouse moves off the sentence that it chose, the one that has the focus, if any, is chosen again. A tap on the signature puts the light out. This is only tested, with drawn mixes of those steps in four windows.
 
+**High contrast hides nothing that the page points at.** With forced colors on, the chosen sentence is highlighted and its card is ringed. The key's samples are plain, struck through or dashed, like their cards. The calendar's marks are filled when spent, tall when current and hollow when to come. A replay's two lines are broad and thin, in the chart and in its key. This is only tested, by a script that compares pictures in Chromium's light and dark high contrast. The scenery, the vane and the threads keep their own colors.
+
 Only working out which reasons stand is proved to end and never to crash. The other proofs hold whenever the code finishes.
 
-Tests read back the cards, the threads, the vane, the forecasts at the doors and in the tips, the letter, the replay and “A year later”. One checks that forecasts fit a phone. Another tries fifty shapes of window, and checks that nothing covers a card, and that “Her reasons” doesn't cover the vane. Others Tab through a zoomed web, read the page with its print styles on, and change the motion setting. Tests don't see colors, animations or sheets of paper, so these were only tried by hand: that the printed letter is dark on white, is whole while it's still appearing and runs over several sheets, and that Tab works while the web is gliding. The scenery has no check.
+Tests read back the cards, the threads, the vane, the forecasts at the doors and in the tips, the letter, the replay and “A year later”. One checks that forecasts fit a phone. Another tries fifty shapes of window, and checks that nothing covers a card, and that “Her reasons” doesn't cover the vane. Others Tab through a zoomed web, read the page with its print styles on, and change the motion setting. But for that script on high contrast, tests don't see colors, animations or sheets of paper, so these were only tried by hand: that the printed letter is dark on white, is whole while it's still appearing and runs over several sheets, and that Tab works while the web is gliding. The scenery has no check.
 
 ## What the brief left open
 
@@ -71,7 +73,7 @@ Tests read back the cards, the threads, the vane, the forecasts at the doors and
 - A forecast with two outcomes gives the usual answer's first. Once she has heard three second answers, no town has a fourth, so every forecast has one outcome.
 - If another tab has changed the week, and a question's forecast with it, before this one has heard, then pressing that question spends no errand. The tab catches up and goes back to the street.
 - A mouse that stirs within the sentence that it was already on doesn't take the choice back from Tab. If scrolling has brought another sentence under it, its next move chooses that one. A click counts as a tap, and a pen as a mouse.
-- On a small screen, a conversation zooms the web to its reason, and shows all of it when it ends, even if the screen has been turned. One that didn't zoom it leaves the player's zoom alone.
+- On a small screen, a conversation zooms the web to its reason, and shows all of it when it ends, even if the screen has been turned. One that didn't zoom it leaves the player's zoom alone. Both are only tested.
 - When the keyboard brings the focus to a card or a face that isn't wholly in the frame, the web pans to put it in the middle, or as near as its edges allow, at the same magnification. Escape from a card's dialog counts, since it gives the focus back to the card.
 - Nothing but those two moves the player's zoom.
 - A doubt makes the vane tremble. With reduced motion it points straight where she leans, and it follows that setting as soon as it changes.

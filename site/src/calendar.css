@@ -6,3 +6,10 @@ li:last-child { flex: 2 }
 i { flex: 1; height: 6px; border-radius: 3px; background: var(--rule); transition: background 0.5s }
 .spent { background: var(--ink) }
 .current { background: var(--rust) }
+
+/* A mark to come is hollow, a spent one is filled, and the current one is twice as tall. */
+@media (forced-colors: active) {
+  i { border: 1px solid CanvasText; transition: none }
+  .spent { background: CanvasText }
+  .current { height: 12px; margin-block: -3px; border-color: Highlight; background: Highlight }
+}

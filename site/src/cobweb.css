@@ -89,6 +89,23 @@
   .legend .hint { display: none }
 }
 
+/* Forced colors take away shadows and fills, so these are drawn with lines. */
+@media (forced-colors: active) {
+  /* The card's own border still gives its status, and its outline still shows the focus. */
+  .reason.lit::before {
+    content: "";
+    position: absolute;
+    inset: calc(-0.5cqw - 3px);
+    border: calc(0.4cqw + 1px) solid Highlight;
+    border-radius: 1.2cqw;
+  }
+  .reason.lit:focus-visible { outline-offset: calc(0.5cqw + 3px) }
+
+  /* It's tilted and struck through, like its cards. */
+  .swatch.defeated { display: grid; align-items: center; rotate: -3deg }
+  .swatch.defeated::before { content: ""; margin-inline: 1px; border-top: 2px solid }
+}
+
 @keyframes appear { from { opacity: 0 } }
 @keyframes hang { from { opacity: 0; scale: 0.5 } 70% { scale: 1.08 } }
 @keyframes circulate { to { stroke-dashoffset: -12 } }

@@ -18,6 +18,11 @@
 
 @keyframes ink { from { opacity: 0; filter: blur(2px) } }
 
+/* Left to itself, the browser would put a plate of the page's color behind the words. */
+@media screen and (forced-colors: active) {
+  .chosen { forced-color-adjust: none; outline-color: CanvasText; background: Highlight; color: HighlightText }
+}
+
 @media print {
   .letter { margin: 0; border: 0; background: none; box-shadow: none }
   .signature { justify-self: end }

@@ -14,3 +14,19 @@ figcaption span::before { content: "━ " }
 
 /* This has room for two lines, so that the buttons below it keep still. */
 .progress { min-height: 2lh; font-style: italic }
+
+/* In forced colors, one line is broad and faint and the other is thin, in the chart and in its key. */
+@media (forced-colors: active) {
+  text { fill: CanvasText }
+  .lived, .shuffled { color: CanvasText }
+  polyline.lived { opacity: 0.5 }
+  figcaption span::before {
+    content: "";
+    display: inline-block;
+    width: 2rem;
+    margin-inline-end: 0.4rem;
+    border-top: 3px solid;
+    vertical-align: middle;
+  }
+  figcaption .lived::before { border-top-width: 7px; opacity: 0.5 }
+}
