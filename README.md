@@ -53,13 +53,13 @@ Both proofs take the web as given. That the story's web has each of its 43 objec
 
 **The page explains itself truly.** It's proved that a card's two lists have just the reasons that she holds against it, and those that it objects to. It's proved that each topic in “Her reasons” has just those that she holds on it. It's proved that the changes listed after a conversation include every reason whose status changed, and the new reason if it doesn't stand, each with its right status. The wording is only tested, and so is that a conversation's changes go from just before its answer to just after.
 
-**A card is lit exactly when its sentence is highlighted,** and that's the last sentence chosen by a tap, the keyboard or moving the mouse onto it. Scrolling chooses nothing. When the mouse moves off the sentence that it chose, the one that has the focus, if any, is chosen again. A tap on the signature puts the light out. This is only tested, with drawn mixes of those steps in four windows.
+**While the letter shows, a card is lit exactly when its sentence is highlighted,** and that's the last sentence chosen by a tap, the keyboard or moving the mouse onto it. Scrolling chooses nothing. When the mouse moves off the sentence that it chose, the one that has the focus, if any, is chosen again. A tap on the signature puts the light out. This is only tested, with drawn mixes of those steps in four windows.
 
-**High contrast hides nothing that the page points at.** With forced colors on, the chosen sentence is highlighted and its card is ringed. The key's samples are plain, struck through or dashed, like their cards. The calendar's marks are filled when spent, tall when current and hollow when to come. A replay's two lines are broad and thin, in the chart and in its key. This is only tested, by a script that compares pictures in Chromium's light and dark high contrast. The scenery, the vane and the threads keep their own colors.
+**High contrast shows what the page points at.** With forced colors on, the chosen sentence is highlighted and its card is ringed. The key's samples are plain, struck through or dashed, like their cards. The calendar's marks are filled when spent, tall when current and hollow when to come. A replay's two lines are broad and thin, in the chart and in its key. This is only tested, by a script that compares pictures in Chromium's light and dark high contrast. The scenery, the vane and the threads keep their own colors.
 
 Only working out which reasons stand is proved to end and never to crash. The other proofs hold whenever the code finishes.
 
-Tests read back the cards, the threads, the vane, the forecasts at the doors and in the tips, the letter, the replay and “A year later”. One checks that forecasts fit a phone. Another tries fifty shapes of window, and checks that nothing covers a card, and that “Her reasons” doesn't cover the vane. Others Tab through a zoomed web, read the page with its print styles on, and change the motion setting. But for that script on high contrast, tests don't see colors, animations or sheets of paper, so these were only tried by hand: that the printed letter is dark on white, is whole while it's still appearing and runs over several sheets, and that Tab works while the web is gliding. The scenery has no check.
+Tests read back the cards, the threads, the vane, the forecasts at the doors and in the tips, the letter, the replay and “A year later”. One checks that forecasts fit a phone. Another tries fifty shapes of window, and checks that nothing covers a card, and that “Her reasons” doesn't cover the vane. Others Tab through a zoomed web, read the page with its print styles on, and change the motion setting. Only the script on high contrast sees colors, and no test sees animations or sheets of paper, so these were only tried by hand: that the printed letter is dark on white, is whole while it's still appearing and runs over several sheets, and that Tab works while the web is gliding. The scenery has no check.
 
 ## What the brief left open
 
