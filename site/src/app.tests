@@ -1,6 +1,6 @@
 import test_tabs
 import ./playing { open_after }
-import ./weeks { leaving }
+import ./sample_weeks { leaving }
 
 with test_tabs
 

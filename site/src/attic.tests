@@ -1,6 +1,6 @@
 import test_tabs { BoundingBox, BrowserTab, css, open_tab, wait }
 import ./playing { ask_about, open_after }
-import ./weeks { leaving, wage_lost }
+import ./sample_weeks { leaving, wage_lost }
 import ./wording
 
 with test_tabs

@@ -1,6 +1,6 @@
 import test_tabs { css, open_tab, wait }
 import ./playing { ask_about, open_after }
-import ./weeks { week_from }
+import ./sample_weeks { week_from }
 
 with test_tabs
 

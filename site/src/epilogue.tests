@@ -1,13 +1,13 @@
 import ./reasons { Reason }
 import ./town { Town }
-import ./weeks { town_from, week_from }
+import ./sample_weeks { every_town, week_from }
 
 fn whole_of(town: Town) -> Mind {
   week_from([0; 14], town: town).hindsight() else panic("the week is over")
 }
 
 test "in every town, each passage is two or three sentences about the Marta who really went or stayed" {
-  whole = whole_of(town_from(u8(each(0..64))))
+  whole = whole_of(each(every_town))
   for topic in Topic.all {
     for sent in Side.all {
       text = passage(topic, whole, sent)
@@ -20,7 +20,7 @@ test "in every town, each passage is two or three sentences about the Marta who 
 }
 
 // What a passage may say, and when it has to. These go by the town, and not by the web.
-fn telltales(town: Town, topic: Topic, has_gone: Bool) -> List<(Text, Bool)> {
+fn phrases_due(town: Town, topic: Topic, has_gone: Bool) -> List<(Text, Bool)> {
   is_wage_good = not town.has(:cottage) and not town.has(:signed)
   would_be_steady = is_wage_good and not town.has(:tablets)
   is_needed = town.has(:courting) and not would_be_steady
@@ -58,11 +58,11 @@ fn telltales(town: Town, topic: Topic, has_gone: Bool) -> List<(Text, Bool)> {
 }
 
 test "in every town, each passage tells what's so there, and nothing that isn't" {
-  town = town_from(u8(each(0..64)))
+  town = each(every_town)
   whole = whole_of(town)
   for topic in Topic.all {
     for sent in Side.all {
-      due = telltales(town, topic, sent == :go)
+      due = phrases_due(town, topic, sent == :go)
       expect due.map(((words, _)) => (words, passage(topic, whole, sent).contains(words))) == due
     }
   }

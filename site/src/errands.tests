@@ -1,7 +1,7 @@
 import json
 import test_tabs { BrowserTab, css, open_tab }
 import ./playing { ask_about, open_after, signs }
-import ./weeks { asking_for_help, asking_rui, leaving, week_of }
+import ./sample_weeks { asking_for_help, asking_rui, leaving, week_of }
 
 with test_tabs
 

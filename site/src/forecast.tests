@@ -1,6 +1,8 @@
 import ./reasons { question_of }
 import ./town { Town }
-import ./weeks { asking_for_help, asking_rui, asking_whose_dream, town_from, week_from, week_of }
+import ./sample_weeks {
+  asking_for_help, asking_rui, asking_whose_dream, every_town, town_from, week_from, week_of,
+}
 
 fn said(asked: [Reason], question: Reason, town: Town = [:atlas]) -> Text {
   played = week_of(asked, town: town)
@@ -67,8 +69,7 @@ test "after three second answers there can't be a fourth, so a forecast doesn't 
 fn readings_by_asking(played: Week, question: Reason) -> Set<Reading> {
   var found = Set<Reading>()
   heard = played.heard()
-  for bits in 0..64 {
-    town = town_from(u8(bits))
+  for town in every_town {
     if heard.any(it => town.has(question_of(it)) == it.is_question()) { continue }
     found.add(reading_of(week_of(played.asked + [question], town: town).mind()))
   }
@@ -94,8 +95,12 @@ test "a forecast has just the readings that asking gives in the towns that she c
   expect_exact_forecasts(week_of(asked, town: town))
 }
 
-test "so does every forecast, at any hour of any week" (picks: [u8; 14], bits: u8, errand: u8) {
-  town = town_from(bits)
+test "so does every forecast, at any hour of any week" (
+  picks: [u8; 14],
+  town_pick: u8,
+  errand: u8,
+) {
+  town = town_from(town_pick)
   asked = week_from(picks, town: town).asked
   expect_exact_forecasts(week_of(asked[..Int(errand) % 14], town: town))
 }

@@ -3,7 +3,7 @@ import test_tabs { BrowserTab, css, open_tab, wait }
 import ./playing { ask_about, open_after, saved_town, signs }
 import ./reasons { Reason, second_answer }
 import ./town { Town, teller }
-import ./weeks {
+import ./sample_weeks {
   asking_for_help, asking_rui, asking_whose_dream, going_rightly, going_wrongly, week_of,
 }
 

@@ -1,6 +1,6 @@
 import test_tabs { BrowserTab, css, wait }
 import ./playing { ask_about, listed, open_after }
-import ./weeks { asking_whose_dream, going_wrongly }
+import ./sample_weeks { asking_whose_dream, going_wrongly }
 
 with test_tabs
 

@@ -2,7 +2,7 @@ import test_tabs { BrowserTab, css }
 import ./argument { Status }
 import ./playing { ask_about, listed, open_after, signs }
 import ./reasons { objections }
-import ./weeks {
+import ./sample_weeks {
   going_anyway, grieving, leaving, price_unheard, staying, wage_forgone, wage_lost, wage_taken,
   week_from, week_of,
 }

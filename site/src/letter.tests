@@ -1,4 +1,4 @@
-import ./weeks { town_from, week_from }
+import ./sample_weeks { town_from, week_from }
 import ./wording { plain_text, sentence, usual_sentence }
 
 test "a letter gives her reasons, then what she learned, then what it costs" {
@@ -55,8 +55,8 @@ test "she says that it was a tie only if it was" {
   expect not plain_text(write(Mind([:papa_needs_me]))).contains("on a tie")
 }
 
-test "the text has each standing reason once, and no other" (picks: [u8; 14], bits: u8) {
-  mind = week_from(picks, town: town_from(bits)).mind()
+test "the text has each standing reason once, and no other" (picks: [u8; 14], town_pick: u8) {
+  mind = week_from(picks, town: town_from(town_pick)).mind()
   written = write(mind)
   text = plain_text(written)
   for reason in Reason.all {

@@ -1,7 +1,7 @@
 import json
 import test_tabs { css, open_tab }
 import ./playing { ask_about, open_after, saved_town, signs }
-import ./weeks { asking_for_help, staying, week_of }
+import ./sample_weeks { asking_for_help, staying, week_of }
 import ./town
 
 with test_tabs

@@ -4,7 +4,7 @@ import test_tabs { BrowserTab, css, open_tab }
 import ./reasons { Reason }
 import ./script { conversation }
 import ./town { Town, teller }
-import ./weeks { week_of }
+import ./sample_weeks { week_of }
 
 // Opens the page with these questions already asked.
 pub fn open_after(asked: [Reason], town: Town = []) -> BrowserTab {

@@ -3,7 +3,7 @@ import test_tabs { BrowserTab, css, wait }
 import ./letter { write }
 import ./playing { open_after }
 import ./reasons { Reason }
-import ./weeks { going_anyway, week_of }
+import ./sample_weeks { going_anyway, week_of }
 import ./wording
 
 with test_tabs

@@ -1,6 +1,6 @@
 import test_tabs { css, open_tab, wait }
 import ./playing { open_after }
-import ./weeks { leaving, staying }
+import ./sample_weeks { leaving, staying }
 
 with test_tabs
 

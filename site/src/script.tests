@@ -8,7 +8,7 @@ test "no two questions read alike, and each reads the same whichever answer it g
 
 // Words that belong to one reason's answer, and to its card. The page's tests look both up by the
 // reason, so they wouldn't notice if two reasons had changed places.
-table telltales(reason: Reason) -> (Str, Str) {
+table words_in_answer_and_card(reason: Reason) -> (Str, Str) {
   :in_love          => ("never once charged you", "in love")
   :engaged          => ("girl from the cannery", "engaged")
   :bia_wrong        => ("believe the opposite", "never right")
@@ -53,8 +53,9 @@ table telltales(reason: Reason) -> (Str, Str) {
 
 test "each reason has its own conversation and its own card" {
   reason = Reason.all[each(0..Reason.all.size)]
-  expect Reason.all.filter(it => conversation(reason).answer.contains(telltales(it).0)) == [reason]
-  expect Reason.all.filter(it => reason.label.contains(telltales(it).1)) == [reason]
+  answer = conversation(reason).answer
+  expect Reason.all.filter(it => answer.contains(words_in_answer_and_card(it).0)) == [reason]
+  expect Reason.all.filter(it => reason.label.contains(words_in_answer_and_card(it).1)) == [reason]
 }
 
 // The contract may be signed in a town where no house comes with the post.

@@ -1,5 +1,5 @@
 import ./reasons { question_of }
-import ./weeks { town_from }
+import ./sample_weeks { every_town }
 
 fn out_in(hour: Hour) -> List<Person> { Person.all.filter(it => not it.is_in(hour)) }
 
@@ -27,8 +27,7 @@ test "both answers to a question come from the same person" {
 }
 
 test "a draw is even among the 41 towns with one to three second answers, leaving out the last" {
-  every_town = Set.of(List.filled_by(64, bits => town_from(u8(bits))))
-  expect every_town.size == 42
+  expect every_town.size == 42 and Set.of(every_town).size == 42
   for last in every_town {
     var times = Map<Town, Int>()
     for lot in 0..lots { times.get_or_insert(draw(lot, last: last), 0) += 1 }

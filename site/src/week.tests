@@ -1,6 +1,6 @@
 import ./argument { Status }
 import ./reasons { Topic }
-import ./weeks { asking_for_help, leaving, town_from, week_from, week_of }
+import ./sample_weeks { asking_for_help, every_town, leaving, town_from, week_from, week_of }
 
 test "the week begins on Monday morning, evenly balanced" {
   start = Week([])
@@ -17,8 +17,11 @@ test "she can't ask twice, ask someone who's out, or ask what hasn't occurred to
   expect played.asked == [:hands_fine]
 }
 
-test "every week reaches Friday evening, and then the questions stop" (picks: [u8; 14], bits: u8) {
-  played = week_from(picks, town: town_from(bits))
+test "every week reaches Friday evening, and then the questions stop" (
+  picks: [u8; 14],
+  town_pick: u8,
+) {
+  played = week_from(picks, town: town_from(town_pick))
   expect played.is_over() and (played.day(), played.hour()) == (:friday, :evening)
   expect played.loose_ends().is_empty() and not Reason.all.any(it => played.can_ask(it))
 }
@@ -57,8 +60,8 @@ test "a second answer takes the usual one's place, and what would have followed 
   expect played.loose_ends().all(it => elsewhere.loose_ends().has(it))
 }
 
-test "a week is saved with its questions and its town" (picks: [u8; 14], bits: u8) {
-  played = week_from(picks, town: town_from(bits))
+test "a week is saved with its questions and its town" (picks: [u8; 14], town_pick: u8) {
+  played = week_from(picks, town: town_from(town_pick))
   expect json.try_decode<Week>(json.encode(played)) == played
 }
 
@@ -107,7 +110,7 @@ fn holds_in(town: Town, topic: Topic) -> Bool {
 }
 
 test "in every town, each motive holds or falls as the story has it, whatever she asked" {
-  town = town_from(u8(each(0..64)))
+  town = each(every_town)
   whole = week_from([u8(each(0, 7)); 14], town: town).hindsight() else panic("the week is over")
   for topic in Topic.all {
     expect whole.status(topic.motive)

@@ -2,7 +2,7 @@ import ./reasons { Side, question_of }
 
 // Words that belong to one reason alone. The letter's tests look a reason up by `sentence`, so they
 // wouldn't notice if it had been given the sentence of the reason that it defeats.
-table telltale(reason: Reason) -> Str {
+table words_in_sentence(reason: Reason) -> Str {
   :in_love          => "I love him"
   :engaged          => "is engaged"
   :bia_wrong        => "never right"
@@ -53,7 +53,8 @@ test "each reason is put in its own words, and in no other's" {
     has_priced_tablets: each(false, true),
   }
 
-  expect Reason.all.filter(it => sentence(reason, letter).contains(telltale(it))) == [reason]
+  expect Reason.all.filter(it => sentence(reason, letter).contains(words_in_sentence(it)))
+    == [reason]
 }
 
 test "a sentence that refers back comes right after the one that it means, whatever else she holds" (

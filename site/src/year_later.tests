@@ -2,7 +2,7 @@ import json
 import test_tabs { BrowserTab, css, open_tab }
 import ./playing { ask_about, open_after, signs }
 import ./town { Town }
-import ./weeks { going_anyway, going_rightly, going_wrongly, staying }
+import ./sample_weeks { going_anyway, going_rightly, going_wrongly, staying }
 
 with test_tabs
 

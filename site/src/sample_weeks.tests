@@ -1,4 +1,4 @@
-// Weeks for the tests to share.
+// Weeks and towns for the tests to share.
 import ./reasons { Reason }
 import ./town { Town }
 import ./week { Week }
@@ -21,17 +21,26 @@ pub fn week_from(picks: [u8; 14], town: Town = []) -> Week {
   played
 }
 
-// Each of a number's six low bits gives a question its second answer, up to the three that a town
-// has room for.
-pub fn town_from(bits: u8) -> Town {
+// The 42 towns, each once. The first has no second answers.
+pub const every_town: List<Town> = list_every_town()
+
+// The six and the three are written out again here, so that a slip in the code's is caught.
+fn list_every_town() -> List<Town> {
   six: List<Reason> = [:nobody_else, :courting, :tablets, :cottage, :signed, :atlas]
-  var chosen = List<Reason>()
-  for at, question in six {
-    if (bits >> at) & 1 == 1 and chosen.size < 3 { chosen.push(question) }
+  var towns: List<Town> = [[]]
+  for first in 0..6 {
+    towns.push([six[first]])
+    for second in first + 1..6 {
+      towns.push([six[first], six[second]])
+      for third in second + 1..6 { towns.push([six[first], six[second], six[third]]) }
+    }
   }
 
-  chosen
+  towns
 }
+
+// Picks a town for a test whose inputs are generated.
+pub fn town_from(pick: u8) -> Town { every_town[Int(pick) % every_town.size] }
 
 // This ends 2 to 1 for going. Her father is provided for, and the work and the wage are in doubt.
 pub const leaving: List<Reason> = [
