@@ -1,5 +1,5 @@
 import test_tabs { BoundingBox, BrowserTab, css, open_tab, wait }
-import ./playing { ask_about, open_after }
+import ./playing { ask_about, go_back_to_monday, open_after }
 import ./sample_weeks { leaving, wage_lost }
 import ./wording
 
@@ -119,18 +119,13 @@ test "however a conversation ends, and on whatever screen, it undoes a zoom only
         tab.press_in(css(".web > :nth-child(1 of [data-tip^=Ask])"), "enter")
         tab.click("Visit someone else")
       }
-      :monday => begin_again(tab)
-      :other_tab => begin_again(open_tab("/"))
+      :monday => go_back_to_monday(tab, :same_town)
+      :other_tab => go_back_to_monday(open_tab("/"), :same_town)
     }
 
     expect tab.is_visible("Whom should she visit?")
     expect magnification(tab) == if does_zoom { "1.0" } else { "2.0" }
   }
-}
-
-fn begin_again(tab: BrowserTab) {
-  tab.click("Back to Monday")
-  tab.click("The same town again")
 }
 
 // How many times the web is magnified, once it has stopped gliding.

@@ -1,6 +1,6 @@
 import test_tabs { css }
-import ./playing { ask_about, listed, open_after, signs }
 import ./layout
+import ./playing { ask_about, cards, listed, open_after, signs }
 
 with test_tabs
 
@@ -50,7 +50,7 @@ test "the closing objects to the wage as it does to the work, until it's all sig
 
   ask_about(tab, :reprieve)
   expect signs(tab) == ["stay 0", "go 0"]
-  expect tab.texts(css(".in_doubt > .label")) == [
+  expect cards(tab, :in_doubt) == [
     "I could send money home",
     "This could be my life’s work",
     "The observatory is closing",

@@ -1,5 +1,5 @@
 import test_tabs { css, open_tab, wait }
-import ./playing { ask_about, open_after }
+import ./playing { ask_about, cards, in_lower_case, lit_cards, open_after }
 import ./sample_weeks { week_from }
 
 with test_tabs
@@ -15,16 +15,16 @@ test "she begins with two motives and no objections" {
 test "cards and threads show what stands, what has fallen and what's in doubt" {
   tab = open_after([:closing, :irene_helps, :irene_moving, :reprieve])
   ask_about(tab, :good_wage)
-  expect tab.texts(css(".standing > .label")) == ["Papa needs me here", "Irene is moving inland"]
-  expect tab.texts(css(".defeated > .label")) == ["Irene can look in on him"]
-  expect tab.texts(css(".in_doubt > .label")) == [
+  expect cards(tab, :standing) == ["Papa needs me here", "Irene is moving inland"]
+  expect cards(tab, :defeated) == ["Irene can look in on him"]
+  expect cards(tab, :in_doubt) == [
     "I could send money home",
     "This could be my life’s work",
     "The observatory is closing",
     "The minister will keep it open",
   ]
-  expect tab.texts(css(".weight")).map(it => it.lower_ascii()) == ["stay ●●●", "go ●", "go ●●●"]
-  expect tab.texts(css(".lit .label")) == ["I could send money home"]
+  expect in_lower_case(tab, ".weight") == ["stay ●●●", "go ●", "go ●●●"]
+  expect lit_cards(tab) == ["I could send money home"]
 
   expect tab.attribute(css(".objection.standing path"), "d")
     == layout.thread(:irene_moving, :irene_helps).path()

@@ -1,13 +1,15 @@
-import json
 import test_tabs { BrowserTab, css, open_tab }
-import ./playing { ask_about, open_after, signs }
-import ./sample_weeks { asking_for_help, asking_rui, leaving, week_of }
+import ./playing {
+  ask_about, calendar_words, changes_told, go_back_to_monday, open_after, open_with_save,
+  save_behind_its_back, save_of, saved_text, signs,
+}
+import ./sample_weeks { asking_for_help, asking_rui, leaving }
 
 with test_tabs
 
 test "Monday morning shows who's in, and how much there is to ask them" {
   tab = open_tab("/")
-  expect tab.texts(css(".calendar p > *")) == ["Monday morning", "14 errands left"]
+  expect calendar_words(tab) == ["Monday morning", "14 errands left"]
   expect tab.texts(css(".door .note")) == [
     "1 question", "At early Mass", "1 question", "Across the river", "1 question", "1 question",
     "1 question",
@@ -21,9 +23,9 @@ test "a question takes an errand, and turning back at the door doesn't" {
   expect tab.texts(css(".question small")) == ["May give her a reason to go"]
   tab.click("Visit someone else")
   ask_about(tab, :hands_fine)
-  expect tab.texts(css(".calendar p > *")) == ["Monday morning", "13 errands left"]
+  expect calendar_words(tab) == ["Monday morning", "13 errands left"]
   tab.click("Walk on")
-  expect tab.texts(css(".calendar p > *")) == ["Monday afternoon", "13 errands left"]
+  expect calendar_words(tab) == ["Monday afternoon", "13 errands left"]
 }
 
 test "a conversation says what it defeated and rescued, and which way the vane went" {
@@ -32,7 +34,7 @@ test "a conversation says what it defeated and rescued, and which way the vane w
   expect tab.is_visible("On the roof, the swallow swings toward the sea.")
   tab.click("Walk on")
   ask_about(tab, :irene_moving)
-  expect tab.texts(css(".outcome li")).map(it => it.lower_ascii()) == [
+  expect changes_told(tab) == [
     "new irene is moving inland",
     "defeated irene can look in on him",
     "rescued papa needs me here",
@@ -43,7 +45,7 @@ test "a conversation says what it defeated and rescued, and which way the vane w
 test "a conversation that closes a circle says what it has put in doubt" {
   tab = open_after([:closing, :good_wage])
   ask_about(tab, :reprieve)
-  expect tab.texts(css(".outcome li")).map(it => it.lower_ascii()) == [
+  expect changes_told(tab) == [
     "new the minister will keep it open",
     "in doubt the minister will keep it open",
     "in doubt the observatory is closing",
@@ -57,7 +59,7 @@ test "a reload in the middle of a conversation keeps what she heard" {
   tab = open_tab("/")
   ask_about(tab, :hands_fine)
   tab.reload()
-  expect tab.texts(css(".calendar p > *")) == ["Monday afternoon", "13 errands left"]
+  expect calendar_words(tab) == ["Monday afternoon", "13 errands left"]
 }
 
 test "two tabs share one week, and can't both spend the same hour" {
@@ -68,26 +70,22 @@ test "two tabs share one week, and can't both spend the same hour" {
 }
 
 test "a damaged save gives a new week" {
-  tab = open_after([:hands_fine])
-  tab.store(:local, "week", each(`{"asked":["atlas"]}`, "nonsense"))
-  tab.reload()
+  tab = open_with_save(each(`{"asked":["atlas"]}`, "nonsense"))
   expect tab.is_visible("14 errands left")
 }
 
 const apology = "The saved week couldn’t be read, so this is a new one."
 
 test "a player whose save was cut short is told that the week is lost" {
-  tab = open_tab("/")
-  tab.store(:local, "week", `{"asked":["hands_fine","tremor","clos`)
-  tab.reload()
+  tab = open_with_save(`{"asked":["hands_fine","tremor","clos`)
   expect tab.is_visible(apology)
 }
 
 test "whatever is saved, the player gets that week or else is told, until the next one is saved" {
-  whole = json.encode(week_of([:hands_fine, :tremor]))
+  whole = save_of([:hands_fine, :tremor])
   (text, left, is_lost) = each<(Text?, Int, Bool)>(
     (none, 14, false),
-    (json.encode(week_of([])), 14, false),
+    (save_of([]), 14, false),
     (whole, 12, false),
     (whole.replace("]}", ""), 14, true),
     (whole.replace("tremor", "hands_fine"), 14, true),
@@ -95,13 +93,10 @@ test "whatever is saved, the player gets that week or else is told, until the ne
     (whole.replace("tremor", "from_a_later_version"), 14, true),
     (whole.replace("asked", "heard"), 14, true),
   )
-  tab = open_tab("/")
-  tab.store(:local, "week", text)
-  tab.reload()
+  tab = open_with_save(text)
   expect tab.is_visible("{left} errands left") and tab.is_visible(apology) == is_lost
   ask_about(tab, :see_the_world)
-  tab.click("Back to Monday")
-  tab.click("A new town")
+  go_back_to_monday(tab, :new_town)
   expect not tab.is_visible(apology)
 }
 
@@ -123,13 +118,13 @@ test "the focus follows the scene" {
 test "a reason that's defeated as soon as she hears it says so" {
   tab = open_after([:hands_fine, :tremor, :in_love, :tablets, :good_wage, :see_the_world])
   ask_about(tab, :tablets_dear)
-  expect tab.texts(css(".outcome li")).map(it => it.lower_ascii())
+  expect changes_told(tab)
     == ["new we could never afford them", "defeated we could never afford them"]
 }
 
 test "midweek, the calendar and the doors count right, and each question names what it tests" {
   tab = open_after([:closing, :irene_helps, :in_love])
-  expect tab.texts(css(".calendar p > *")) == ["Tuesday morning", "11 errands left"]
+  expect calendar_words(tab) == ["Tuesday morning", "11 errands left"]
   expect (tab.count(css(".calendar i")), tab.count(css(".calendar .spent"))) == (14, 3)
   expect tab.texts(css("#door-lobo")) == ["2 questions"]
   tab.click("Visit Senhor Lobo")
@@ -139,12 +134,12 @@ test "midweek, the calendar and the doors count right, and each question names w
 
 test "a tab that's behind can't repeat a question, wake Papa or add a fifteenth errand" {
   others: List<List<Reason>> = [[:hands_fine], [:good_wage], leaving]
-  elsewhere = json.encode(week_of(others[each(0..3)]))
+  elsewhere = save_of(others[each(0..3)])
   tab = open_tab("/")
   tab.click("Visit Papa")
-  tab.store(:local, "week", elsewhere, is_heard: false)
+  save_behind_its_back(tab, elsewhere)
   tab.click("How are your hands, really?")
-  expect tab.stored(:local, "week") == elsewhere
+  expect saved_text(tab) == elsewhere
   expect tab.count(css(".host")) == 0
 }
 
@@ -152,10 +147,10 @@ test "a tab that's behind adds its errand to the other's, and doesn't erase it" 
   tab = open_after([:hands_fine])
   tab.click("Visit Mama")
   expect tab.texts(css(".forecast")) == ["The vane would show stay 0, go 5."]
-  elsewhere = json.encode(week_of([:hands_fine, :irene_helps], town: [:atlas]))
-  tab.store(:local, "week", elsewhere, is_heard: false)
+  elsewhere = save_of([:hands_fine, :irene_helps], town: [:atlas])
+  save_behind_its_back(tab, elsewhere)
   tab.click("What’s out there, Mama?")
-  expect tab.stored(:local, "week")
+  expect saved_text(tab)
     == `{"asked":["hands_fine","irene_helps","see_the_world"],"town":["atlas"]}`
   expect tab.texts(css(".host h2")) == ["Mama"] and tab.is_visible("11 errands left")
   expect signs(tab) == ["stay 0", "go 5"]
@@ -165,10 +160,10 @@ test "a tab that's behind catches up, and spends no errand on a forecast that's 
   tab = open_tab("/")
   tab.click("Visit Mama")
   expect tab.texts(css(".forecast")) == ["The vane would show stay 3, go 5. She would be leaving."]
-  elsewhere = json.encode(week_of([:hands_fine], town: [:atlas]))
-  tab.store(:local, "week", elsewhere, is_heard: false)
+  elsewhere = save_of([:hands_fine], town: [:atlas])
+  save_behind_its_back(tab, elsewhere)
   tab.click("What’s out there, Mama?")
-  expect tab.stored(:local, "week") == elsewhere and tab.is_visible("13 errands left")
+  expect saved_text(tab) == elsewhere and tab.is_visible("13 errands left")
   expect forecast_at_door(tab, :see_the_world) == "The vane would show stay 0, go 5."
   ask_about(tab, :see_the_world)
   expect signs(tab) == ["stay 0", "go 5"]
@@ -177,9 +172,8 @@ test "a tab that's behind catches up, and spends no errand on a forecast that's 
 test "a conversation ends if another tab goes back to Monday" {
   (tab, other) = (open_tab("/"), open_tab("/"))
   ask_about(tab, :hands_fine)
-  other.click("Back to Monday")
-  other.click("A new town")
-  expect tab.texts(css(".calendar p > *")) == ["Monday morning", "14 errands left"]
+  go_back_to_monday(other, :new_town)
+  expect calendar_words(tab) == ["Monday morning", "14 errands left"]
   expect tab.is_visible("Whom should she visit?")
 }
 
@@ -266,7 +260,7 @@ test "on a phone, every forecast is whole and under its hint, and looking at the
   tab.set_frame_rate(4)
   tab.set_reduced_motion(true)
   tab.resize(390, 800)
-  save = tab.stored(:local, "week")
+  save = saved_text(tab)
   var seen = 0
   for person in Person.all {
     if tab.is_disabled("Visit {person.title}") { continue }
@@ -287,5 +281,5 @@ test "on a phone, every forecast is whole and under its hint, and looking at the
   }
 
   expect seen == questions and tab.is_visible("{left} errands left")
-  expect signs(tab) == ["stay {stay}", "go 3"] and tab.stored(:local, "week") == save
+  expect signs(tab) == ["stay {stay}", "go 3"] and saved_text(tab) == save
 }

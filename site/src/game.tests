@@ -1,15 +1,15 @@
-import json
 import test_tabs { BrowserTab, css, open_tab, wait }
-import ./playing { ask_about, open_after, saved_town, signs }
-import ./reasons { Reason, second_answer }
-import ./town { Town, teller }
-import ./sample_weeks {
-  asking_for_help, asking_rui, asking_whose_dream, going_rightly, going_wrongly, week_of,
+import ./playing {
+  ask_about, cards, changes_told, open_after, open_with_save, save_of, saved_text, saved_town,
+  signs,
 }
+import ./reasons { Reason, second_answer }
+import ./sample_weeks {
+  asking_for_help, asking_rui, asking_whose_dream, going_rightly, going_wrongly,
+}
+import ./town { Town, teller }
 
 with test_tabs
-
-fn cards(tab: BrowserTab, status: Str) -> List<Text> { tab.texts(css(".{status} > .label")) }
 
 test "Rui may have given his word, which rescues the rumor and defeats her love" {
   tab = open_after(asking_rui[..7], town: [:nobody_else])
@@ -17,7 +17,7 @@ test "Rui may have given his word, which rescues the rumor and defeats her love"
   ask_about(tab, :nobody_else)
   expect tab.texts(css("#scene, .asked")) == ["Rui", "“Rui, are you engaged?”"]
   expect tab.has_text(css(".scene"), "I’ve given my word.")
-  expect tab.texts(css(".outcome li")).map(it => it.lower_ascii()) == [
+  expect changes_told(tab) == [
     "new rui has given his word",
     "defeated bia’s gossip is never right",
     "rescued they say rui is engaged",
@@ -30,7 +30,7 @@ test "Rui may have given his word, which rescues the rumor and defeats her love"
 test "in another town, the same question finds that there's nobody else" {
   tab = open_after(asking_rui[..7], town: [:atlas])
   ask_about(tab, :nobody_else)
-  expect tab.texts(css(".outcome li")).map(it => it.lower_ascii()) == ["new there is nobody else"]
+  expect changes_told(tab) == ["new there is nobody else"]
   expect signs(tab) == ["stay 3", "go 6"] and not tab.has_text(css("body"), "given his word")
 }
 
@@ -50,7 +50,7 @@ test "the price of the tablets and the rule on cottages can be asked only after 
       "Rent would eat the wage",
       "No house comes with the post",
     ] {
-      expect cards(tab, "standing").has(label) != is_usual
+      expect cards(tab, :standing).has(label) != is_usual
     }
 
     for (door, question) in [
@@ -72,11 +72,9 @@ test "the price of the tablets and the rule on cottages can be asked only after 
 }
 
 test "a save that asks the price of the tablets is unreadable in a town that has none" {
-  whole = json.encode(week_of(asking_for_help + [:tablets_dear], town: [:atlas]))
+  whole = save_of(asking_for_help + [:tablets_dear], town: [:atlas])
   (town, is_lost) = each((`"atlas"`, false), (`"tablets","cottage"`, true))
-  tab = open_after([])
-  tab.store(:local, "week", whole.replace(`"atlas"`, town))
-  tab.reload()
+  tab = open_with_save(whole.replace(`"atlas"`, town))
   expect tab.is_visible("The saved week couldn’t be read, so this is a new one.") == is_lost
   expect tab.is_visible(if is_lost { "14 errands left" } else { "6 errands left" })
 }
@@ -84,9 +82,9 @@ test "a save that asks the price of the tablets is unreadable in a town that has
 test "either answer about the atlas settles her doubts, one way or the other" {
   is_mamas = each(true, false)
   tab = open_after(asking_whose_dream[..6], town: if is_mamas { [:atlas] } else { [:signed] })
-  expect cards(tab, "in_doubt").size == 4 and signs(tab) == ["stay 1", "go 3"]
+  expect cards(tab, :in_doubt).size == 4 and signs(tab) == ["stay 1", "go 3"]
   ask_about(tab, :atlas)
-  expect cards(tab, "in_doubt").is_empty()
+  expect cards(tab, :in_doubt).is_empty()
   expect tab.is_visible("It was Mama’s dream, not mine: standing") == is_mamas
   expect tab.is_visible("I’m just running from grief: standing") == is_mamas
   expect tab.is_visible("I want to see the world: {if is_mamas { "defeated" } else { "standing" }}")
@@ -105,14 +103,14 @@ test "the shuffle replays the answers that she really got" {
   tab.set_frame_rate(2)
   expect tab.has_text(css(".letter"), "for as long as it lasts")
     and signs(tab) == ["stay 1", "go 2"]
-  web = (cards(tab, "standing"), cards(tab, "defeated"), cards(tab, "in_doubt"))
+  web = (cards(tab, :standing), cards(tab, :defeated), cards(tab, :in_doubt))
   expect web.0.has("Rui has given his word") and web.0.has("Nothing was put in writing")
   tab.click("Shuffle the week")
 
   // The usual answers would have ended this line at a lean of 2.
   expect (tab.attribute(css("polyline.lived"), "points") else "").ends_with(" 336,-14")
   wait(11s)
-  expect (cards(tab, "standing"), cards(tab, "defeated"), cards(tab, "in_doubt")) == web
+  expect (cards(tab, :standing), cards(tab, :defeated), cards(tab, :in_doubt)) == web
   expect tab.texts(css(".progress")) == ["Stay 1, go 2. She would go, just the same."]
 }
 
@@ -134,20 +132,16 @@ test "different players get different towns" {
 }
 
 test "the week that replaces an unreadable one has a town that was drawn" {
-  tab = open_tab("/")
-  tab.store(:local, "week", "nonsense")
-  tab.reload()
-  expect tab.stored(:local, "week") == "nonsense"
+  tab = open_with_save("nonsense")
+  expect saved_text(tab) == "nonsense"
   ask_about(tab, :hands_fine)
   expect 1 <= saved_town(tab).size <= 3
 }
 
 test "an older save is left as it is, and stays in the town with no second answers" {
-  tab = open_tab("/")
   older = each(`{"asked":[]}`, `{"asked":["hands_fine"]}`)
-  tab.store(:local, "week", older)
-  tab.reload()
-  expect tab.stored(:local, "week") == older
+  tab = open_with_save(older)
+  expect saved_text(tab) == older
   ask_about(tab, :good_wage)
   expect saved_town(tab).is_empty()
 }

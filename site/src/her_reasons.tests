@@ -1,12 +1,11 @@
 import test_tabs { BrowserTab, css, wait }
-import ./playing { ask_about, listed, open_after }
+import ./argument { Status }
+import ./playing { ask_about, cards, in_lower_case, listed, open_after }
 import ./sample_weeks { asking_whose_dream, going_wrongly }
 
 with test_tabs
 
-fn lines(tab: BrowserTab) -> List<Text> {
-  tab.texts(css("dialog :is(h3, li)")).map(it => it.lower_ascii())
-}
+fn lines(tab: BrowserTab) -> List<Text> { in_lower_case(tab, "dialog :is(h3, li)") }
 
 test "on a phone, her reasons are listed by topic in ordinary type, and a tap opens a card" {
   set_time_limit(120s)
@@ -48,13 +47,13 @@ test "on a phone, her reasons are listed by topic in ordinary type, and a tap op
 
 // The list has the same reasons as the web, with the same statuses.
 fn expect_list_like_web(tab: BrowserTab, size: Int) {
-  cards = ["standing", "defeated", "in doubt"].flat_map(status => {
-    tab.texts(css(".{status.replace(" ", "_")} > .label")).map(it => "{status} {it.lower_ascii()}")
-  })
+  words = [(Status.standing, "standing"), (:defeated, "defeated"), (:in_doubt, "in doubt")]
+  in_web =
+    words.flat_map(((status, word)) => cards(tab, status).map(it => "{word} {it.lower_ascii()}"))
 
   tab.click("Her reasons")
-  rows = tab.texts(css("dialog li")).map(it => it.lower_ascii())
-  expect rows.size == size and rows.sorted() == cards.sorted()
+  rows = in_lower_case(tab, "dialog li")
+  expect rows.size == size and rows.sorted() == in_web.sorted()
   tab.click("Close")
 }
 

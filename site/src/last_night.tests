@@ -1,6 +1,6 @@
 import test_tabs { BrowserTab, css }
 import ./argument { Status }
-import ./playing { ask_about, listed, open_after, signs }
+import ./playing { ask_about, cards, expect_copy_is_whole, listed, lit_cards, open_after, signs }
 import ./reasons { objections }
 import ./sample_weeks {
   going_anyway, grieving, leaving, price_unheard, staying, wage_forgone, wage_lost, wage_taken,
@@ -42,9 +42,9 @@ test "on the last night, the web, the vane and the letter all show the same mind
   (tab, mind) = (open_after(played.asked), played.mind())
   expect mind.lean() == lean
   for status in Status.all {
-    cards = Reason.all.filter(it => mind.status(it) == status)
-    expect tab.texts(css(".{status.name} > .label")) == cards.map(it => "{it.label}")
-    threads = objections.count(it => cards.has(it.from) and mind.holds(it.to))
+    reasons = Reason.all.filter(it => mind.status(it) == status)
+    expect cards(tab, status) == reasons.map(it => "{it.label}")
+    threads = objections.count(it => reasons.has(it.from) and mind.holds(it.to))
     expect tab.count(css(".objection.{status.name}")) == threads
   }
 
@@ -59,8 +59,7 @@ test "on the last night, the web, the vane and the letter all show the same mind
   expect tab.texts(css(".sentence")).sorted()
     == standing.map(it => "{wording.sentence(it, write(mind))}").sorted()
   expect listed(tab, "Left out of the letter").size == 16 - standing.size
-  tab.click("Copy the letter")
-  expect tab.copied() == tab.texts(css(".letter p")).join("\n\n")
+  expect_copy_is_whole(tab)
 }
 
 test "a saved week that would send her for the wage keeps her home, since the post is closing" {
@@ -157,30 +156,28 @@ test "once she knows that she isn't running from grief, her acceptance leaves it
 fn expect_sentence(tab: BrowserTab, reason: Reason, words: Str) {
   expect tab.texts(css(".sentence")).has(words)
   tab.hover(css(".sentence", text: words))
-  expect tab.texts(css(".lit .label")) == ["{reason.label}"]
-  tab.click("Copy the letter")
-  expect tab.copied() == tab.texts(css(".letter p")).join("\n\n")
+  expect lit_cards(tab) == ["{reason.label}"]
+  expect_copy_is_whole(tab)
 }
 
 test "the letter that's copied is the one that shows" {
   tab = open_after(staying)
   expect tab.is_visible("Marta is staying") and tab.has_text(css(".letter"), "I must decline")
-  tab.click("Copy the letter")
-  expect tab.copied() == tab.texts(css(".letter p")).join("\n\n")
+  expect_copy_is_whole(tab)
   expect tab.is_visible("The letter is copied.")
 }
 
 test "pointing at a sentence lights its reason in the web" {
   tab = open_after(staying)
   tab.hover(css(".sentence", text: "My father is seventy-four, and he needs me."))
-  expect tab.texts(css(".lit .label")) == ["Papa needs me here"]
+  expect lit_cards(tab) == ["Papa needs me here"]
 }
 
 test "the keyboard can find out which reason a sentence stands for" {
   tab = open_after(staying)
   tab.focus(css("#scene"))
   tab.press("tab")
-  expect tab.texts(css(".lit .label")) == ["Papa needs me here"]
+  expect lit_cards(tab) == ["Papa needs me here"]
 }
 
 type Means = mouse | keyboard | finger
@@ -200,7 +197,7 @@ test "each sentence lights its own card and no other, by mouse, keyboard or fing
       :finger => tab.tap(sentence)
     }
 
-    expect tab.texts(css(".lit .label")) == ["{reason.label}"]
+    expect lit_cards(tab) == ["{reason.label}"]
   }
 
   match means {

@@ -1,35 +1,90 @@
-// Steps for the page tests to share.
+// Steps and readings for the page tests to share.
 import json
 import test_tabs { BrowserTab, css, open_tab }
+import ./argument { Status }
 import ./reasons { Reason }
+import ./sample_weeks { week_of }
 import ./script { conversation }
 import ./town { Town, teller }
-import ./sample_weeks { week_of }
+import ./week { Beginning }
 
 // Opens the page with these questions already asked.
 pub fn open_after(asked: [Reason], town: Town = []) -> BrowserTab {
+  open_with_save(save_of(asked, town: town))
+}
+
+// Opens the page with just this text in its storage, or with none.
+pub fn open_with_save(text: Text?) -> BrowserTab {
   tab = open_tab("/")
-  tab.store(:local, "week", json.encode(week_of(asked, town: town)))
+  tab.store(:local, "week", text)
   tab.reload()
   tab
 }
 
+pub fn save_of(asked: [Reason], town: Town = []) -> Text { json.encode(week_of(asked, town: town)) }
+
+// A save from before there were towns. Its questions needn't be ones that she could have asked.
+pub fn older_save_of(asked: List<Reason>) -> Text { "\{\"asked\":{json.encode(asked)}}" }
+
+// Saves as another tab would, in the moment before this one hears of it.
+pub fn save_behind_its_back(tab: BrowserTab, text: Str) {
+  tab.store(:local, "week", text, is_heard: false)
+}
+
+pub fn saved_text(tab: BrowserTab) -> Text? { tab.stored(:local, "week") }
+
 // The town in the save, as its JSON has it.
 pub fn saved_town(tab: BrowserTab) -> List<Reason> {
-  text = tab.stored(:local, "week") else panic("nothing is saved")
+  text = saved_text(tab) else panic("nothing is saved")
   json.parse(text).at("town").decode<List<Reason>>()
 }
 
-// Visits whoever knows this reason, asks about it, and stays to hear the answer.
-pub fn ask_about(tab: BrowserTab, reason: Reason) {
-  tab.click("Visit {teller(reason).title}")
-  tab.click(conversation(reason).question)
+// Visits whoever can answer this question, asks it, and stays to hear the answer.
+pub fn ask_about(tab: BrowserTab, question: Reason) {
+  tab.click("Visit {teller(question).title}")
+  tab.click(conversation(question).question)
 }
 
-// What the vane's two signs say, such as "stay 3" and "go 0".
-pub fn signs(tab: BrowserTab) -> List<Text> { tab.texts(css(".sign")).map(it => it.lower_ascii()) }
+// Asks each of these questions, and walks on.
+pub fn run_errands(tab: BrowserTab, questions: [Reason]) {
+  for question in questions {
+    ask_about(tab, question)
+    tab.click("Walk on")
+  }
+}
 
-// The rows of the list that has this label. They're in lower case, since stamps are in capitals.
+pub fn go_back_to_monday(tab: BrowserTab, beginning: Beginning) {
+  tab.click("Back to Monday")
+  tab.click(if beginning == :new_town { "A new town" } else { "The same town again" })
+}
+
+// What the calendar says, such as "Monday morning" and "14 errands left".
+pub fn calendar_words(tab: BrowserTab) -> List<Text> { tab.texts(css(".calendar p > *")) }
+
+// The labels of the cards that have this status.
+pub fn cards(tab: BrowserTab, status: Status) -> List<Text> {
+  tab.texts(css(".{status.name} > .label"))
+}
+
+pub fn lit_cards(tab: BrowserTab) -> List<Text> { tab.texts(css(".lit .label")) }
+
+// What the vane's two signs say, such as "stay 3" and "go 0".
+pub fn signs(tab: BrowserTab) -> List<Text> { in_lower_case(tab, ".sign") }
+
+// What a conversation says that it changed, such as "rescued papa needs me here".
+pub fn changes_told(tab: BrowserTab) -> List<Text> { in_lower_case(tab, ".outcome li") }
+
+// The rows of the list that has this label.
 pub fn listed(tab: BrowserTab, label: Str) -> List<Text> {
-  tab.texts(css("ul[aria-label='{label}'] li")).map(it => it.lower_ascii())
+  in_lower_case(tab, "ul[aria-label='{label}'] li")
+}
+
+// Stamps, signs and small headings are put in capitals by their styles, which this undoes.
+pub fn in_lower_case(tab: BrowserTab, selector: Str) -> List<Text> {
+  tab.texts(css(selector)).map(it => it.lower_ascii())
+}
+
+pub fn expect_copy_is_whole(tab: BrowserTab) {
+  tab.click("Copy the letter")
+  expect tab.copied() == tab.texts(css(".letter p")).join("\n\n")
 }

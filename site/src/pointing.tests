@@ -1,7 +1,7 @@
 import random
 import test_tabs { BrowserTab, css, wait }
 import ./letter { write }
-import ./playing { open_after }
+import ./playing { lit_cards, open_after }
 import ./reasons { Reason }
 import ./sample_weeks { going_anyway, week_of }
 import ./wording
@@ -25,7 +25,7 @@ fn sentence_on(reason: Reason) -> Text { css(".sentence", text: words_for(reason
 
 fn expect_chosen(tab: BrowserTab, expected: Reason?) {
   reasons = Reason.all.filter(it => it == expected)
-  expect tab.texts(css(".lit .label")) == reasons.map(it => "{it.label}")
+  expect lit_cards(tab) == reasons.map(it => "{it.label}")
   expect tab.texts(css(".chosen")) == reasons.map(words_for)
 }
 

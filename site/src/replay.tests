@@ -1,5 +1,5 @@
 import test_tabs { css, open_tab, wait }
-import ./playing { open_after }
+import ./playing { go_back_to_monday, open_after }
 import ./sample_weeks { leaving, staying }
 
 with test_tabs
@@ -43,8 +43,7 @@ test "a new week stops a replay, whichever tab begins it" {
   other = if each(true, false) { tab } else { open_tab("/") }
   tab.set_frame_rate(2)
   tab.click("Shuffle the week")
-  other.click("Back to Monday")
-  other.click("A new town")
+  go_back_to_monday(other, :new_town)
   wait(2s)
   expect tab.is_visible("Monday morning") and tab.count(css(".reason")) == 2
 }

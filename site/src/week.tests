@@ -1,4 +1,5 @@
 import ./argument { Status }
+import ./playing { older_save_of }
 import ./reasons { Topic }
 import ./sample_weeks { asking_for_help, every_town, leaving, town_from, week_from, week_of }
 
@@ -45,8 +46,8 @@ test "a saved week is refused if it repeats a reason, or answers one that isn't 
 }
 
 test "a saved week is refused if it has a fifteenth conversation" {
-  expect json.try_decode<Week>("\{\"asked\":{json.encode(leaving)}}") is not none
-  expect json.try_decode<Week>("\{\"asked\":{json.encode(leaving + [:hands_fine])}}") is none
+  expect json.try_decode<Week>(older_save_of(leaving)) is not none
+  expect json.try_decode<Week>(older_save_of(leaving + [:hands_fine])) is none
 }
 
 test "a second answer takes the usual one's place, and what would have followed never opens" {
@@ -68,7 +69,7 @@ test "a week is saved with its questions and its town" (picks: [u8; 14], town_pi
 test "any older save opens, in the town with no second answers" (picks: [u8; 14]) {
   whole = week_from(picks, town: []).asked
   for count in 0..=14 {
-    older = "\{\"asked\":{json.encode<List<Reason>>(whole[..count])}}"
+    older = older_save_of(whole[..count])
     expect json.try_decode<Week>(older) == week_of(whole[..count], town: [])
   }
 }

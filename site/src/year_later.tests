@@ -1,8 +1,8 @@
-import json
 import test_tabs { BrowserTab, css, open_tab }
-import ./playing { ask_about, open_after, signs }
-import ./town { Town }
+import ./playing { ask_about, go_back_to_monday, older_save_of, open_after, open_with_save, signs }
 import ./sample_weeks { going_anyway, going_rightly, going_wrongly, staying }
+import ./town { Town }
+import ./week { Beginning }
 
 with test_tabs
 
@@ -56,10 +56,8 @@ test "she may have been right to go, with only the world to go for" {
 }
 
 test "an older save has the same letter and web in other towns, but not the same year" {
-  tab = open_tab("/")
+  tab = open_with_save(older_save_of(going_anyway))
   tab.set_frame_rate(2)
-  tab.store(:local, "week", "\{\"asked\":{json.encode(going_anyway)}}")
-  tab.reload()
   friday = tab.screen()
   expect tab.has_text(css(".letter"), "I accept") and signs(tab) == ["stay 1", "go 2"]
   tab.click("A year later")
@@ -100,8 +98,7 @@ test "going back to Monday leaves the year behind, whichever tab does it" {
   tab = open_after(staying, town: [:atlas])
   other = if each(true, false) { tab } else { open_tab("/") }
   tab.click("A year later")
-  other.click("Back to Monday")
-  other.click(each("A new town", "The same town again"))
+  go_back_to_monday(other, each(Beginning.all))
   expect tab.is_visible("Monday morning") and not tab.is_visible("A year later")
   expect fates(tab).is_empty()
 }
