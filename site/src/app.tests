@@ -7,12 +7,10 @@ with test_tabs
 test "pressing things at random breaks nothing, early in the week or at its end" {
   set_time_limit(120s)
   tab = open_after(leaving[..each(0, 12, 14)])
-  tab.set_frame_rate(2)
   tab.run_random_steps(40)
 }
 
 test "a double click on a door doesn't ask the question that appears under the pointer" {
-  set_time_limit(120s)
   tab = open_after([:hands_fine, :in_love, :irene_helps])
   tab.resize(1440, 860)
   door = tab.bounding_box("Visit Bia")

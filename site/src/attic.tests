@@ -6,7 +6,6 @@ import ./wording
 with test_tabs
 
 test "on a phone, the page fits and a new reason is shown large enough to read" {
-  set_time_limit(120s)
   tab = open_after([:good_wage, :irene_helps, :irene_moving])
   tab.resize(390, 720)
   ask_about(tab, :courting)
@@ -22,10 +21,8 @@ test "on a phone, the page fits and a new reason is shown large enough to read" 
 }
 
 test "on a phone, the web can be zoomed to follow a replay" {
-  set_time_limit(120s)
   tab = open_after(leaving)
   tab.resize(390, 720)
-  tab.set_frame_rate(4)
   tab.click("Shuffle the week")
   tab.click("Zoom in")
   wait(2s)
@@ -33,10 +30,8 @@ test "on a phone, the web can be zoomed to follow a replay" {
 }
 
 test "only a conversation moves the player's zoom, and it shows the whole web when it ends" {
-  set_time_limit(120s)
   tab = open_after(leaving[..13])
   tab.resize(390, 720)
-  tab.set_frame_rate(4)
   zoom_and_press(tab, ["Visit Mama", "Visit someone else", "How she thinks", "Close"])
   ask_about(tab, :always_wanted)
   tab.click("Go home and write")
@@ -61,9 +56,7 @@ fn zoom_and_press(tab: BrowserTab, buttons: [Str]) {
 }
 
 test "a conversation's zoom ends with it, though a tablet was turned meanwhile" {
-  set_time_limit(120s)
   tab = open_after([])
-  tab.set_frame_rate(4)
   tab.resize(600, 960)
   ask_about(tab, :hands_fine)
   expect magnification(tab) == "2.2"
@@ -77,9 +70,7 @@ test "a conversation's zoom ends with it, though a tablet was turned meanwhile" 
 }
 
 test "a conversation that didn't zoom leaves the player's zoom, even if the tablet is turned" {
-  set_time_limit(120s)
   tab = open_after([])
-  tab.set_frame_rate(4)
   tab.resize(960, 600)
   tab.click("Zoom in")
   expect magnification(tab) == "2.0"
@@ -100,7 +91,6 @@ test "however a conversation ends, and on whatever screen, it undoes a zoom only
   parting = Parting.all[each(0..Parting.all.size)]
   (first_width, first_height, zooms) = each((600, 960, true), (800, 390, true), (960, 600, false))
   tab = open_after([])
-  tab.set_frame_rate(2)
 
   // Two conversations run one after the other, so the first can't leave anything for the second.
   for (question, start, end, does_zoom) in [
@@ -135,7 +125,6 @@ fn magnification(tab: BrowserTab) -> Text {
 }
 
 test "in a web that's zoomed in twice, Tab shows each card that it reaches" {
-  set_time_limit(120s)
   tab = open_after(wage_lost)
   tab.resize(1440, 860)
   tab.click("Zoom in")
@@ -154,7 +143,6 @@ test "the keyboard pans to any card or face that's out of the frame, and to no o
   set_time_limit(120s)
   (width, height, scale) = each((1440, 860, 2), (1024, 500, 4), (390, 800, 4), (320, 256, 2))
   tab = open_after(wage_lost[..13])
-  tab.set_frame_rate(2)
   tab.resize(width, height)
   for _ in 0..scale / 2 { tab.click("Zoom in") }
   wait(1s)
@@ -186,7 +174,6 @@ fn look_at(tab: BrowserTab, selector: Str) -> Sight {
 }
 
 test "a click or a tap on a card that's partly out of the frame doesn't pan" {
-  set_time_limit(120s)
   tab = open_after(wage_lost)
   tab.resize(1440, 860)
   tab.click("Zoom in")
@@ -213,7 +200,6 @@ test "a click or a tap on a card that's partly out of the frame doesn't pan" {
 }
 
 test "lighting a card that's out of the frame from its sentence doesn't pan" {
-  set_time_limit(120s)
   tab = open_after(wage_lost)
   tab.resize(1440, 860)
   tab.click("Zoom in")
@@ -238,7 +224,6 @@ fn is_within(inner: BoundingBox, outer: BoundingBox) -> Bool {
 }
 
 test "the web is still there on a 1280 by 1024 screen that's magnified to 400%" {
-  set_time_limit(120s)
   tab = open_after(leaving)
   tab.resize(320, 256)
   expect not tab.overflows_horizontally(css("html"))
@@ -246,7 +231,6 @@ test "the web is still there on a 1280 by 1024 screen that's magnified to 400%" 
 }
 
 test "in a small, square window, the key doesn't lie over a card" {
-  set_time_limit(120s)
   tab = open_after([:closing, :in_love, :reprieve, :hands_fine, :minister_gone, :signed])
   tab.resize(720, 700)
   card = tab.bounding_box("It’s all signed, in my name: standing")
@@ -256,7 +240,6 @@ test "in a small, square window, the key doesn't lie over a card" {
 test "in a window of any shape, the web and the vane have room and nothing covers a card" {
   set_time_limit(120s)
   tab = open_after(leaving[..6])
-  tab.set_frame_rate(2)
   height = each(256, 400, 500, 700, 900)
   for width in [320, 420, 540, 568, 640, 720, 800, 880, 1024, 1440] {
     tab.resize(width, height)

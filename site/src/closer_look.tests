@@ -37,7 +37,6 @@ test "a motive in doubt says what it would count" {
 
 test "the closing objects to the wage as it does to the work, until it's all signed" {
   tab = open_after([:good_wage, :irene_helps, :closing])
-  tab.set_frame_rate(2)
   expect signs(tab) == ["stay 0", "go 0"]
   expect tab.count(css(".objection.standing [d='{layout.thread(:closing, :good_wage).path()}']"))
     == 1

@@ -81,9 +81,7 @@ test "a face has a forecast if she can go and find that person, though it's thei
 }
 
 test "on a phone, the longest kind of tip is whole" {
-  set_time_limit(120s)
   tab = open_after([:hands_fine, :tremor, :boats_need_me], town: [:atlas])
-  tab.set_frame_rate(4)
   tab.resize(390, 800)
   tab.hover(css(".knot[data-tip*='for the tremor']"))
   wait(1s)
@@ -96,7 +94,6 @@ test "on a phone, the longest kind of tip is whole" {
 }
 
 test "an open tip doesn't keep its old forecast when another tab runs an errand" {
-  set_time_limit(120s)
   (tab, other) = (open_tab("/"), open_tab("/"))
   (mama, asking) = (css(".knot[data-tip^='Ask Mama']"), "Ask Mama: “What’s out there, Mama?”")
   before = "{asking} The vane would show stay 3, go 5. She would be leaving."
@@ -119,7 +116,6 @@ test "in any conversation, each face says what she will find at that door on her
 ) {
   asked = week_from(picks).asked
   tab = open_after(asked[..errand])
-  tab.set_frame_rate(2)
   ask_about(tab, asked[errand])
   hints = List.filled_by(tab.count(css(".knot")), at => {
     tab.name_of(css(".web > :nth-child({at + 1} of .knot)"))

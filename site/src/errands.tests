@@ -251,13 +251,11 @@ test "a door gives both outcomes if the answer matters, and the vane then shows 
 }
 
 test "on a phone, every forecast is whole and under its hint, and looking at them is free" {
-  set_time_limit(120s)
   (asked, left, stay, questions) = each<(List<Reason>, Int, Int, Int)>(
     ([], 14, 3, 5),
     ([:hands_fine, :tremor, :boats_need_me], 11, 4, 6),  // The doctor's is of the longest kind.
   )
   tab = open_after(asked, town: [:atlas])
-  tab.set_frame_rate(4)
   tab.set_reduced_motion(true)
   tab.resize(390, 800)
   save = saved_text(tab)

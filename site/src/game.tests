@@ -100,7 +100,6 @@ test "her letter has the answer that she got, and not the usual one" {
 
 test "the shuffle replays the answers that she really got" {
   tab = open_after(going_rightly, town: [:nobody_else, :cottage, :signed])
-  tab.set_frame_rate(2)
   expect tab.has_text(css(".letter"), "for as long as it lasts")
     and signs(tab) == ["stay 1", "go 2"]
   web = (cards(tab, :standing), cards(tab, :defeated), cards(tab, :in_doubt))
@@ -163,7 +162,6 @@ fn sight(tab: BrowserTab) -> List<Text?> {
 // What shows in the street, and then at the door of whoever can answer the last of these questions.
 fn sights_before(asked: [Reason], town: Town) -> List<Text?> {
   tab = open_after(asked[..asked.size - 1], town: town)
-  tab.set_frame_rate(2)
   tab.set_reduced_motion(true)
   street = sight(tab)
   tab.click("Visit {teller(asked[asked.size - 1]).title}")

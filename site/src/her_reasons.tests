@@ -8,9 +8,7 @@ with test_tabs
 fn lines(tab: BrowserTab) -> List<Text> { in_lower_case(tab, "dialog :is(h3, li)") }
 
 test "on a phone, her reasons are listed by topic in ordinary type, and a tap opens a card" {
-  set_time_limit(120s)
   tab = open_after(asking_whose_dream[..5], town: [:atlas])
-  tab.set_frame_rate(2)
   tab.resize(390, 800)
   ask_about(tab, :boats_need_me)
   expect tab.bounding_box("Her reasons").y < 800.0 and not tab.is_visible("A year later")
@@ -59,7 +57,6 @@ fn expect_list_like_web(tab: BrowserTab, size: Int) {
 
 test "her reasons can be listed in every scene, and a year later they're still Friday's" {
   tab = open_after(going_wrongly[..13], town: [:courting, :signed])
-  tab.set_frame_rate(2)
   expect_list_like_web(tab, 15)
   for (button, size) in [
     ("Visit Rui", 15),

@@ -183,10 +183,8 @@ test "the keyboard can find out which reason a sentence stands for" {
 type Means = mouse | keyboard | finger
 
 test "each sentence lights its own card and no other, by mouse, keyboard or finger" {
-  set_time_limit(120s)
   (means, asked) = (Means.all[each(0..3)], each(leaving, staying))
   tab = open_after(asked)
-  tab.set_frame_rate(2)
   tab.focus(css("#scene"))
   written = write(week_of(asked).mind())
   for reason in written.paragraphs.flat_map(it => it.reasons) {
@@ -210,7 +208,6 @@ test "each sentence lights its own card and no other, by mouse, keyboard or fing
 }
 
 test "a letter that's printed from a phone is whole, down to her name" {
-  set_time_limit(120s)
   tab = open_after(price_unheard)
   tab.resize(390, 800)
   tab.set_printing(true)
@@ -222,10 +219,8 @@ test "a letter that's printed from a phone is whole, down to her name" {
 type Occasion = just_written | copied | at_a_card | at_the_rules | at_the_question | at_her_reasons
 
 test "paper gets the whole letter and nothing else, from any window and whatever is open" {
-  set_time_limit(120s)
   occasion = Occasion.all[each(0..Occasion.all.size)]
   tab = open_after(going_anyway)
-  tab.set_frame_rate(2)
   written = tab.texts(css(".letter p"))
   match occasion {
     :just_written => {}
@@ -252,10 +247,8 @@ test "paper gets the whole letter and nothing else, from any window and whatever
 }
 
 test "when the letter isn't showing, paper gets the page as it is" {
-  set_time_limit(120s)
   asked = each(0, 13, 14)
   tab = open_after(leaving[..asked])
-  tab.set_frame_rate(2)
   if asked == 13 { ask_about(tab, :always_wanted) }
   if asked == 14 { tab.click("Shuffle the week") }
   tab.resize(1440, 860)

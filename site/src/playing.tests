@@ -1,4 +1,8 @@
 // Steps and readings for the page tests to share.
+//
+// Each run of a test gets 30 seconds. The few whose runs take several seconds here begin with
+// `set_time_limit(120s)`, so that they pass on a slower machine too. No helper can say that for
+// them.
 import json
 import test_tabs { BrowserTab, css, open_tab }
 import ./argument { Status }
@@ -16,6 +20,10 @@ pub fn open_after(asked: [Reason], town: Town = []) -> BrowserTab {
 // Opens the page with just this text in its storage, or with none.
 pub fn open_with_save(text: Text?) -> BrowserTab {
   tab = open_tab("/")
+
+  // A test has to run every frame that it waits through, and a doubt keeps the vane drawing them.
+  // Only the vane's own tests look between frames, and they raise the rate again.
+  tab.set_frame_rate(2)
   tab.store(:local, "week", text)
   tab.reload()
   tab

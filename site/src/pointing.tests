@@ -11,7 +11,6 @@ with test_tabs
 // Opens her letter, and waits until she has written it all.
 fn open_letter(width: Int, height: Int) -> BrowserTab {
   tab = open_after(going_anyway, town: [:atlas])
-  tab.set_frame_rate(2)
   tab.resize(width, height)
   wait(5s)
   tab
@@ -30,7 +29,6 @@ fn expect_chosen(tab: BrowserTab, expected: Reason?) {
 }
 
 test "a sentence's card stays lit through more taps, and while a finger scrolls the letter" {
-  set_time_limit(120s)
   tab = open_letter(390, 800)
   for _ in 0..3 {
     tab.tap(sentence_on(:see_the_world))
@@ -56,7 +54,6 @@ test "a sentence's card stays lit through more taps, and while a finger scrolls 
 }
 
 test "Tab lights each sentence's card while the letter scrolls under a resting mouse" {
-  set_time_limit(120s)
   tab = open_letter(1280, 720)
   tab.click(sentence_on(:hands_fine))
   before = tab.bounding_box(css(".letter")).y
@@ -79,7 +76,6 @@ test "Tab lights each sentence's card while the letter scrolls under a resting m
 }
 
 test "when the mouse moves off the letter, the sentence that has the focus is chosen again" {
-  set_time_limit(120s)
   tab = open_letter(1280, 720)
   tab.focus(sentence_on(:boats_need_me))
   tab.hover(sentence_on(:engaged))
@@ -90,7 +86,6 @@ test "when the mouse moves off the letter, the sentence that has the focus is ch
 }
 
 test "the mouse lets go of its sentence wherever it goes next, even after the letter has scrolled" {
-  set_time_limit(120s)
   tab = open_letter(1280, 720)
   tab.hover(sentence_on(:closing))
   tab.scroll_by(sentence_on(:closing), 0.0, 100.0)
@@ -109,7 +104,6 @@ test "the mouse lets go of its sentence wherever it goes next, even after the le
 }
 
 test "a mouse that stirs within its sentence doesn't take the choice back from Tab, but a click does" {
-  set_time_limit(120s)
   tab = open_letter(1280, 720)
   tab.click(sentence_on(:see_the_world))
   tab.press("tab")

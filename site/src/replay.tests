@@ -6,7 +6,6 @@ with test_tabs
 
 test "a shuffled week takes another course, and ends in the same web" {
   tab = open_after(leaving)
-  tab.set_frame_rate(2)
   (standing, in_doubt) = (tab.texts(css(".reason.standing")), tab.texts(css(".reason.in_doubt")))
   tab.click("Shuffle the week")
   expect tab.count(css(".reason")) == 2
@@ -25,7 +24,6 @@ test "a shuffled week takes another course, and ends in the same web" {
 
 test "a replay can be restarted or left halfway, and the letter is as it was" {
   tab = open_after(staying)
-  tab.set_frame_rate(2)
   written = tab.texts(css(".letter"))
   tab.click("Shuffle the week")
   wait(2500ms)
@@ -41,7 +39,6 @@ test "a replay can be restarted or left halfway, and the letter is as it was" {
 test "a new week stops a replay, whichever tab begins it" {
   tab = open_after(staying)
   other = if each(true, false) { tab } else { open_tab("/") }
-  tab.set_frame_rate(2)
   tab.click("Shuffle the week")
   go_back_to_monday(other, :new_town)
   wait(2s)
@@ -50,7 +47,6 @@ test "a new week stops a replay, whichever tab begins it" {
 
 test "a replay of a week in which she stays counts its way to the same answer" {
   tab = open_after(staying)
-  tab.set_frame_rate(2)
   tab.click("Shuffle the week")
   wait(1s)
   expect tab.texts(css(".progress"))[0].starts_with("1 of 14: ")

@@ -1,7 +1,16 @@
 import test_tabs { BrowserTab, css, open_tab, wait }
 import ./playing { ask_about, open_after, signs }
+import ./reasons { Reason }
 
 with test_tabs
+
+// The vane moves a little at each frame, so its motion needs more of them than `open_after` gives.
+// Twenty are enough to tell whether it's moving at all.
+fn open_in_motion(asked: [Reason], frames_a_second: Int = 60) -> BrowserTab {
+  tab = open_after(asked)
+  tab.set_frame_rate(frames_a_second)
+  tab
+}
 
 // How far the arrow's tip is to the right of the pole. It's 118 long, so that's 118 sin(heading).
 fn tip(tab: BrowserTab) -> F64 {
@@ -10,7 +19,7 @@ fn tip(tab: BrowserTab) -> F64 {
 }
 
 test "the vane swings to the sea when the neighbor can help, and back when she's moving" {
-  tab = open_after([:not_good_enough])
+  tab = open_in_motion([:not_good_enough])
   expect signs(tab) == ["stay 3", "go 0"]
   expect tip(tab) == -102.2
 
@@ -39,7 +48,7 @@ test "a swing that's interrupted ends where the latest reason puts it" {
 }
 
 test "a doubt makes the vane tremble, but it stays nearest to its own mark" {
-  tab = open_after([:closing, :good_wage, :reprieve])
+  tab = open_in_motion([:closing, :good_wage, :reprieve])
   var tips = List<F64>()
   for _ in 0..20 {
     wait(150ms)
@@ -66,7 +75,7 @@ test "the sign for going is on the right, where the arrow points when she leans 
 }
 
 test "with reduced motion the swallow goes straight to its mark, and a doubt doesn't shake it" {
-  tab = open_after([:closing, :see_the_world, :reprieve])
+  tab = open_in_motion([:closing, :see_the_world, :reprieve])
   tab.set_reduced_motion(true)
   ask_about(tab, :hands_fine)
   expect tip(tab) == 90.4
@@ -77,8 +86,7 @@ test "with reduced motion the swallow goes straight to its mark, and a doubt doe
 }
 
 test "the vane still settles when frames are far apart" {
-  tab = open_tab("/")
-  tab.set_frame_rate(2)
+  tab = open_in_motion([], frames_a_second: 2)
   ask_about(tab, :hands_fine)
   wait(1m)
   expect tip(tab) == 102.2
@@ -98,9 +106,7 @@ fn tips_over_time(tab: BrowserTab) -> List<F64> {
 }
 
 test "turning on reduced motion stills a trembling vane, and turning it off sets it going again" {
-  set_time_limit(120s)
-  tab = open_after([:good_wage, :irene_helps, :closing, :reprieve])
-  tab.set_frame_rate(20)
+  tab = open_in_motion([:good_wage, :irene_helps, :closing, :reprieve], frames_a_second: 20)
   expect tips_over_time(tab).any(it => it != 0.0)
   tab.set_reduced_motion(true)
   expect tips_over_time(tab).all(it => it == 0.0)
@@ -110,10 +116,8 @@ test "turning on reduced motion stills a trembling vane, and turning it off sets
 
 test "the vane follows the motion setting at once, whatever it was doing and however the page began" {
   set_time_limit(120s)
-  (last, mark, has_doubts) =
-    each((reasons.Reason.irene_helps, 90.4, false), (reasons.Reason.reprieve, -75.8, true))
-  tab = open_after([:closing, :see_the_world])
-  tab.set_frame_rate(20)
+  (last, mark, has_doubts) = each((Reason.irene_helps, 90.4, false), (Reason.reprieve, -75.8, true))
+  tab = open_in_motion([:closing, :see_the_world], frames_a_second: 20)
   tab.set_reduced_motion(each(false, true))
   tab.reload()
   ask_about(tab, last)

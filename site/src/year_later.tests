@@ -20,7 +20,6 @@ const was_right_to_go = "Knowing everything, she would have answered the same. S
 
 test "a year later she knows that she should have stayed, while the web goes on showing Friday" {
   tab = open_after(going_wrongly, town: [:courting, :signed])
-  tab.set_frame_rate(2)
   (letter, cards) = (tab.texts(css(".letter")), tab.texts(css(".reason")))
   threads = tab.count(css(".objection"))
   tab.click("A year later")
@@ -57,7 +56,6 @@ test "she may have been right to go, with only the world to go for" {
 
 test "an older save has the same letter and web in other towns, but not the same year" {
   tab = open_with_save(older_save_of(going_anyway))
-  tab.set_frame_rate(2)
   friday = tab.screen()
   expect tab.has_text(css(".letter"), "I accept") and signs(tab) == ["stay 1", "go 2"]
   tab.click("A year later")
@@ -86,7 +84,6 @@ test "a Marta who declined is told of as one who stayed, whether or not she was 
 
 test "there's no way to a year later until the letter is showing" {
   tab = open_after(going_wrongly[..13], town: [:courting, :signed])
-  tab.set_frame_rate(2)
   expect not tab.is_visible("A year later")
   ask_about(tab, :boats_need_me)
   expect not tab.is_visible("A year later")
