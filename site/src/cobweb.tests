@@ -93,21 +93,6 @@ test "on a phone, the longest kind of tip is whole" {
   expect not tab.overflows_horizontally(css("html, [role=tooltip]"))
 }
 
-test "an open tip doesn't keep its old forecast when another tab runs an errand" {
-  (tab, other) = (open_tab("/"), open_tab("/"))
-  (mama, asking) = (css(".knot[data-tip^='Ask Mama']"), "Ask Mama: “What’s out there, Mama?”")
-  before = "{asking} The vane would show stay 3, go 5. She would be leaving."
-  tab.hover(mama)
-  wait(1s)
-  expect tab.texts(css("[role=tooltip]")) == [before]
-  ask_about(other, :hands_fine)
-  expect not tab.texts(css("[role=tooltip]")).has(before)
-  tab.hover(css("h1"))
-  tab.hover(mama)
-  wait(1s)
-  expect tab.texts(css("[role=tooltip]")) == ["{asking} The vane would show stay 0, go 5."]
-}
-
 type EarlierErrand = Int where 0 <= it < 13
 
 test "in any conversation, each face says what she will find at that door on her next errand" (

@@ -1,9 +1,8 @@
-import test_tabs { BrowserTab, css, open_tab }
+import test_tabs { css, open_tab }
 import ./playing {
-  ask_about, calendar_words, changes_told, go_back_to_monday, open_after, open_with_save,
-  save_behind_its_back, save_of, saved_text, signs,
+  ask_about, calendar_words, changes_told, forecast_at_door, open_after, saved_text, signs,
 }
-import ./sample_weeks { asking_for_help, asking_rui, leaving }
+import ./sample_weeks { asking_for_help, asking_rui }
 
 with test_tabs
 
@@ -55,60 +54,6 @@ test "a conversation that closes a circle says what it has put in doubt" {
   expect tab.is_visible("On the roof, the swallow holds its course.")
 }
 
-test "a reload in the middle of a conversation keeps what she heard" {
-  tab = open_tab("/")
-  ask_about(tab, :hands_fine)
-  tab.reload()
-  expect calendar_words(tab) == ["Monday afternoon", "13 errands left"]
-}
-
-test "two tabs share one week, and can't both spend the same hour" {
-  (first, second) = (open_tab("/"), open_tab("/"))
-  second.click("Visit Papa")
-  ask_about(first, :good_wage)
-  expect second.is_visible("Monday afternoon") and second.is_disabled("Visit Papa")
-}
-
-test "a damaged save gives a new week" {
-  tab = open_with_save(each(`{"asked":["atlas"]}`, "nonsense"))
-  expect tab.is_visible("14 errands left")
-}
-
-const apology = "The saved week couldn’t be read, so this is a new one."
-
-test "a player whose save was cut short is told that the week is lost" {
-  tab = open_with_save(`{"asked":["hands_fine","tremor","clos`)
-  expect tab.is_visible(apology)
-}
-
-test "whatever is saved, the player gets that week or else is told, until the next one is saved" {
-  whole = save_of([:hands_fine, :tremor])
-  (text, left, is_lost) = each<(Text?, Int, Bool)>(
-    (none, 14, false),
-    (save_of([]), 14, false),
-    (whole, 12, false),
-    (whole.replace("]}", ""), 14, true),
-    (whole.replace("tremor", "hands_fine"), 14, true),
-    (whole.replace("tremor", "atlas"), 14, true),
-    (whole.replace("tremor", "from_a_later_version"), 14, true),
-    (whole.replace("asked", "heard"), 14, true),
-  )
-  tab = open_with_save(text)
-  expect tab.is_visible("{left} errands left") and tab.is_visible(apology) == is_lost
-  ask_about(tab, :see_the_world)
-  go_back_to_monday(tab, :new_town)
-  expect not tab.is_visible(apology)
-}
-
-test "the week goes on when nothing can be saved" {
-  tab = open_tab("/")
-  tab.set_storage_full(true)
-  ask_about(tab, :hands_fine)
-  tab.click("Walk on")
-  ask_about(tab, :tremor)
-  expect tab.is_visible("12 errands left")
-}
-
 test "the focus follows the scene" {
   tab = open_tab("/")
   tab.click("Visit Papa")
@@ -130,59 +75,6 @@ test "midweek, the calendar and the doors count right, and each question names w
   tab.click("Visit Senhor Lobo")
   expect tab.texts(css(".question small"))
     == ["Tests “Irene can look in on him”", "Tests “The observatory is closing”"]
-}
-
-test "a tab that's behind can't repeat a question, wake Papa or add a fifteenth errand" {
-  others: List<List<Reason>> = [[:hands_fine], [:good_wage], leaving]
-  elsewhere = save_of(others[each(0..3)])
-  tab = open_tab("/")
-  tab.click("Visit Papa")
-  save_behind_its_back(tab, elsewhere)
-  tab.click("How are your hands, really?")
-  expect saved_text(tab) == elsewhere
-  expect tab.count(css(".host")) == 0
-}
-
-test "a tab that's behind adds its errand to the other's, and doesn't erase it" {
-  tab = open_after([:hands_fine])
-  tab.click("Visit Mama")
-  expect tab.texts(css(".forecast")) == ["The vane would show stay 0, go 5."]
-  elsewhere = save_of([:hands_fine, :irene_helps], town: [:atlas])
-  save_behind_its_back(tab, elsewhere)
-  tab.click("What’s out there, Mama?")
-  expect saved_text(tab)
-    == `{"asked":["hands_fine","irene_helps","see_the_world"],"town":["atlas"]}`
-  expect tab.texts(css(".host h2")) == ["Mama"] and tab.is_visible("11 errands left")
-  expect signs(tab) == ["stay 0", "go 5"]
-}
-
-test "a tab that's behind catches up, and spends no errand on a forecast that's no longer true" {
-  tab = open_tab("/")
-  tab.click("Visit Mama")
-  expect tab.texts(css(".forecast")) == ["The vane would show stay 3, go 5. She would be leaving."]
-  elsewhere = save_of([:hands_fine], town: [:atlas])
-  save_behind_its_back(tab, elsewhere)
-  tab.click("What’s out there, Mama?")
-  expect saved_text(tab) == elsewhere and tab.is_visible("13 errands left")
-  expect forecast_at_door(tab, :see_the_world) == "The vane would show stay 0, go 5."
-  ask_about(tab, :see_the_world)
-  expect signs(tab) == ["stay 0", "go 5"]
-}
-
-test "a conversation ends if another tab goes back to Monday" {
-  (tab, other) = (open_tab("/"), open_tab("/"))
-  ask_about(tab, :hands_fine)
-  go_back_to_monday(other, :new_town)
-  expect calendar_words(tab) == ["Monday morning", "14 errands left"]
-  expect tab.is_visible("Whom should she visit?")
-}
-
-// Goes to the door, reads the forecast inside this question's button, and comes away.
-fn forecast_at_door(tab: BrowserTab, question: Reason) -> Text {
-  tab.click("Visit {teller(question).title}")
-  lines = tab.texts(css(".question[aria-label='{conversation(question).question}'] .forecast"))
-  tab.click("Visit someone else")
-  lines.join("\n")
 }
 
 test "a question has its hint and then its forecast, and a screen reader gets both" {

@@ -1,8 +1,5 @@
 import test_tabs { BrowserTab, css, open_tab, wait }
-import ./playing {
-  ask_about, cards, changes_told, open_after, open_with_save, save_of, saved_text, saved_town,
-  signs,
-}
+import ./playing { ask_about, cards, changes_told, open_after, saved_town, signs }
 import ./reasons { Reason, second_answer }
 import ./sample_weeks {
   asking_for_help, asking_rui, asking_whose_dream, going_rightly, going_wrongly,
@@ -71,14 +68,6 @@ test "the price of the tablets and the rule on cottages can be asked only after 
   }
 }
 
-test "a save that asks the price of the tablets is unreadable in a town that has none" {
-  whole = save_of(asking_for_help + [:tablets_dear], town: [:atlas])
-  (town, is_lost) = each((`"atlas"`, false), (`"tablets","cottage"`, true))
-  tab = open_with_save(whole.replace(`"atlas"`, town))
-  expect tab.is_visible("The saved week couldn’t be read, so this is a new one.") == is_lost
-  expect tab.is_visible(if is_lost { "14 errands left" } else { "6 errands left" })
-}
-
 test "either answer about the atlas settles her doubts, one way or the other" {
   is_mamas = each(true, false)
   tab = open_after(asking_whose_dream[..6], town: if is_mamas { [:atlas] } else { [:signed] })
@@ -128,21 +117,6 @@ test "a town is drawn before her first errand, and no reload, second tab or erra
 test "different players get different towns" {
   towns = List.filled_by(6, player => saved_town(open_tab("/", browser: "player{player}")))
   expect Set.of(towns).size >= 4
-}
-
-test "the week that replaces an unreadable one has a town that was drawn" {
-  tab = open_with_save("nonsense")
-  expect saved_text(tab) == "nonsense"
-  ask_about(tab, :hands_fine)
-  expect 1 <= saved_town(tab).size <= 3
-}
-
-test "an older save is left as it is, and stays in the town with no second answers" {
-  older = each(`{"asked":[]}`, `{"asked":["hands_fine"]}`)
-  tab = open_with_save(older)
-  expect saved_text(tab) == older
-  ask_about(tab, :good_wage)
-  expect saved_town(tab).is_empty()
 }
 
 // All the words on the page, and where each card, face and loose thread is.

@@ -96,3 +96,11 @@ pub fn expect_copy_is_whole(tab: BrowserTab) {
   tab.click("Copy the letter")
   expect tab.copied() == tab.texts(css(".letter p")).join("\n\n")
 }
+
+// Goes to the door, reads the forecast inside this question's button, and comes away.
+pub fn forecast_at_door(tab: BrowserTab, question: Reason) -> Text {
+  tab.click("Visit {teller(question).title}")
+  lines = tab.texts(css(".question[aria-label='{conversation(question).question}'] .forecast"))
+  tab.click("Visit someone else")
+  lines.join("\n")
+}

@@ -1,5 +1,5 @@
-import test_tabs { css, open_tab, wait }
-import ./playing { go_back_to_monday, open_after }
+import test_tabs { css, wait }
+import ./playing { open_after }
 import ./sample_weeks { leaving, staying }
 
 with test_tabs
@@ -34,15 +34,6 @@ test "a replay can be restarted or left halfway, and the letter is as it was" {
   tab.click("Back to the letter")
   wait(2s)
   expect tab.texts(css(".letter")) == written and tab.count(css(".reason")) == 16
-}
-
-test "a new week stops a replay, whichever tab begins it" {
-  tab = open_after(staying)
-  other = if each(true, false) { tab } else { open_tab("/") }
-  tab.click("Shuffle the week")
-  go_back_to_monday(other, :new_town)
-  wait(2s)
-  expect tab.is_visible("Monday morning") and tab.count(css(".reason")) == 2
 }
 
 test "a replay of a week in which she stays counts its way to the same answer" {

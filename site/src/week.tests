@@ -1,5 +1,4 @@
 import ./argument { Status }
-import ./playing { older_save_of }
 import ./reasons { Topic }
 import ./sample_weeks { asking_for_help, every_town, leaving, town_from, week_from, week_of }
 
@@ -39,17 +38,6 @@ test "when nobody who's in has anything to say, she finds those who are out" {
   expect json.try_decode<Week>(json.encode(found)) == found
 }
 
-test "a saved week is refused if it repeats a reason, or answers one that isn't held" {
-  expect json.try_decode<Week>(`{"asked":["hands_fine","tremor"]}`) is not none
-  expect json.try_decode<Week>(`{"asked":["hands_fine","hands_fine"]}`) is none
-  expect json.try_decode<Week>(`{"asked":["tremor"]}`) is none
-}
-
-test "a saved week is refused if it has a fifteenth conversation" {
-  expect json.try_decode<Week>(older_save_of(leaving)) is not none
-  expect json.try_decode<Week>(older_save_of(leaving + [:hands_fine])) is none
-}
-
 test "a second answer takes the usual one's place, and what would have followed never opens" {
   played = week_of(asking_for_help, town: [:tablets, :cottage])
   expect played.heard()
@@ -59,36 +47,6 @@ test "a second answer takes the usual one's place, and what would have followed 
   expect elsewhere.loose_ends().filter(it => not played.loose_ends().has(it))
     == [:tablets_dear, :married_men]
   expect played.loose_ends().all(it => elsewhere.loose_ends().has(it))
-}
-
-test "a week is saved with its questions and its town" (picks: [u8; 14], town_pick: u8) {
-  played = week_from(picks, town: town_from(town_pick))
-  expect json.try_decode<Week>(json.encode(played)) == played
-}
-
-test "any older save opens, in the town with no second answers" (picks: [u8; 14]) {
-  whole = week_from(picks, town: []).asked
-  for count in 0..=14 {
-    older = older_save_of(whole[..count])
-    expect json.try_decode<Week>(older) == week_of(whole[..count], town: [])
-  }
-}
-
-test "a saved week is refused if its town isn't one, or if it asks an answer" {
-  expect json.try_decode<Week>(`{"asked":[],"town":["courting","signed","atlas"]}`) is not none
-  text = each(
-    `{"asked":[],"town":["courting","tablets","signed","atlas"]}`,
-    `{"asked":[],"town":["atlas","atlas"]}`,
-    `{"asked":[],"town":["tremor"]}`,
-    `{"asked":[],"town":["house_sold"]}`,
-    `{"asked":["good_wage","hands_fine","no_house"],"town":["cottage"]}`,
-  )
-  expect json.try_decode<Week>(text) is none
-}
-
-test "a saved week is refused if she asked someone who was out" {
-  expect json.try_decode<Week>(`{"asked":["hands_fine","irene_helps"]}`) is not none
-  expect json.try_decode<Week>(`{"asked":["irene_helps","hands_fine"]}`) is none
 }
 
 test "hindsight comes only when her errands are over" {

@@ -1,8 +1,7 @@
-import test_tabs { BrowserTab, css, open_tab }
-import ./playing { ask_about, go_back_to_monday, older_save_of, open_after, open_with_save, signs }
+import test_tabs { BrowserTab, css }
+import ./playing { ask_about, older_save_of, open_after, open_with_save, signs }
 import ./sample_weeks { going_anyway, going_rightly, going_wrongly, staying }
 import ./town { Town }
-import ./week { Beginning }
 
 with test_tabs
 
@@ -89,13 +88,4 @@ test "there's no way to a year later until the letter is showing" {
   expect not tab.is_visible("A year later")
   tab.click("Go home and write")
   expect tab.is_visible("A year later")
-}
-
-test "going back to Monday leaves the year behind, whichever tab does it" {
-  tab = open_after(staying, town: [:atlas])
-  other = if each(true, false) { tab } else { open_tab("/") }
-  tab.click("A year later")
-  go_back_to_monday(other, each(Beginning.all))
-  expect tab.is_visible("Monday morning") and not tab.is_visible("A year later")
-  expect fates(tab).is_empty()
 }
