@@ -1,4 +1,4 @@
-import test_tabs { css, open_tab, wait }
+import test_tabs { css, open_tab }
 import ./playing { ask_about, cards, in_lower_case, lit_cards, open_after }
 import ./sample_weeks { week_from }
 
@@ -59,38 +59,6 @@ test "while she's talking to someone, his face doesn't say that he's out now" {
     and tab.texts(css("#scene")) == ["Senhor Lobo"]
   expect tab.attribute(css(".knot[data-tip^='Senhor Lobo']"), "data-tip")
     == "Senhor Lobo would know, but not in the afternoon. At lunch, at length."
-}
-
-test "in a conversation, a face forecasts her next errand, unless that person will be out" {
-  tab = open_after([], town: [:atlas])
-  ask_about(tab, :hands_fine)
-  tip = "Ask Dr. Sequeira: “Papa says his hands are fine. Are they?” The vane would show stay 3, go 3. She would be staying."
-  expect tab.texts(css("#scene")) == ["Papa"] and tab.attribute(tip, "data-tip") == tip
-  expect tab.attribute(css(".knot[data-tip^='Senhor Lobo']"), "data-tip")
-    == "Senhor Lobo would know, but not in the afternoon. At lunch, at length."
-}
-
-test "a face has a forecast if she can go and find that person, though it's their hour to be out" {
-  tab = open_after([
-    :hands_fine, :in_love, :irene_helps, :irene_moving, :tremor, :courting, :closing,
-    :boats_need_me, :papa_covers, :reprieve, :see_the_world,
-  ])
-  expect tab.texts(css(".now")) == ["Thursday evening"]
-  expect tab.attribute(css(".knot[data-tip*='say about Rui']"), "data-tip")
-    == "Ask Bia: “What do people say about Rui?” The vane would show stay 1, go 2. She would be leaving."
-}
-
-test "on a phone, the longest kind of tip is whole" {
-  tab = open_after([:hands_fine, :tremor, :boats_need_me], town: [:atlas])
-  tab.resize(390, 800)
-  tab.hover(css(".knot[data-tip*='for the tremor']"))
-  wait(1s)
-  expect tab.texts(css("[role=tooltip]")) == [
-    "Ask Dr. Sequeira: “Is there nothing to be done for the tremor?” It depends on the answer. The vane might show stay 1, go 3, and she would be leaving. Or it might not move.",
-  ]
-  tip = tab.bounding_box(css("[role=tooltip]"))
-  expect 0.0 <= tip.x and tip.x + tip.width <= 390.0
-  expect not tab.overflows_horizontally(css("html, [role=tooltip]"))
 }
 
 type EarlierErrand = Int where 0 <= it < 13

@@ -1,8 +1,10 @@
+import test_tabs { css, wait }
+import ./playing { ask_about, forecast_at_door, open_after, saved_text, signs }
 import ./reasons { question_of }
-import ./town { Town }
 import ./sample_weeks {
   asking_for_help, asking_rui, asking_whose_dream, every_town, town_from, week_from, week_of,
 }
+import ./town { Person, Town }
 
 fn said(asked: [Reason], question: Reason, town: Town = [:atlas]) -> Text {
   played = week_of(asked, town: town)
@@ -103,4 +105,138 @@ test "so does every forecast, at any hour of any week" (
   town = town_from(town_pick)
   asked = week_from(picks, town: town).asked
   expect_exact_forecasts(week_of(asked[..Int(errand) % 14], town: town))
+}
+
+test "a question has its hint and then its forecast, and a screen reader gets both" with test_tabs {
+  tab = open_after([], town: [:atlas])
+  expect signs(tab) == ["stay 3", "go 3"]
+  expect forecast_at_door(tab, :closing) == "The vane would show stay 3, go 0."
+  tab.click("Visit Papa")
+  lines: List<Text> = [
+    "Tests “Papa needs me here”",
+    "The vane would show stay 0, go 3. She would be leaving.",
+  ]
+  expect tab.texts(css(".question > *")) == ["“How are your hands, really?”"] + lines
+  ids = tab.attribute("How are your hands, really?", "aria-describedby") else ""
+  expect ids.split(' ').list().flat_map(id => tab.texts(css("#{id}"))) == lines
+}
+
+test "the forecasts follow each answer" with test_tabs {
+  tab = open_after([], town: [:atlas])
+  ask_about(tab, :hands_fine)
+  tab.click("Walk on")
+  expect signs(tab) == ["stay 0", "go 3"]
+  expect forecast_at_door(tab, :irene_helps) == "The vane wouldn’t move."
+  expect forecast_at_door(tab, :tremor) == "The vane would show stay 3, go 3. She would be staying."
+  expect forecast_at_door(tab, :in_love) == "The vane would show stay 2, go 3."
+}
+
+test "once she has asked, the vane shows what the door promised" with test_tabs {
+  tab = open_after([:good_wage, :see_the_world], town: [:atlas])
+  expect signs(tab) == ["stay 3", "go 6"]
+  expect forecast_at_door(tab, :closing)
+    == "The vane would show stay 3, go 2. She would be staying."
+  ask_about(tab, :closing)
+  expect signs(tab) == ["stay 3", "go 2"]
+  tab.click("Walk on")
+  expect forecast_at_door(tab, :reprieve) == "The vane wouldn’t move."
+  ask_about(tab, :reprieve)
+  expect signs(tab) == ["stay 3", "go 2"]
+}
+
+test "a door's forecast counts all that she holds, with the answers that her town gave"
+    with test_tabs {
+  (asked, town, stay, go, question, line) = each<(List<Reason>, Reason, Int, Int, Reason, Text)>(
+    (
+      [:hands_fine, :boats_need_me, :papa_covers],
+      :atlas,
+      0,
+      3,
+      :tremor,
+      "The vane would show stay 4, go 3. She would be staying.",
+    ),
+    (asking_for_help[..4], :tablets, 3, 5, :irene_helps, "The vane would show stay 0, go 5."),
+    (asking_for_help[..4], :atlas, 0, 5, :irene_helps, "The vane wouldn’t move."),
+  )
+  tab = open_after(asked, town: [town])
+  expect signs(tab) == ["stay {stay}", "go {go}"]
+  expect forecast_at_door(tab, question) == line
+}
+
+test "a door gives both outcomes if the answer matters, and the vane then shows one of them"
+    with test_tabs {
+  (town, stay) = each((Reason.atlas, "stay 3"), (Reason.nobody_else, "stay 1"))
+  tab = open_after(asking_rui[..7], town: [town])
+  expect signs(tab) == ["stay 3", "go 6"]
+  expect forecast_at_door(tab, :nobody_else)
+    == "It depends on the answer. The vane might not move. Or it might show stay 1, go 6."
+  ask_about(tab, :nobody_else)
+  expect signs(tab) == [stay, "go 6"]
+}
+
+test "on a phone, every forecast is whole and under its hint, and looking at them is free"
+    with test_tabs {
+  (asked, left, stay, questions) = each<(List<Reason>, Int, Int, Int)>(
+    ([], 14, 3, 5),
+    ([:hands_fine, :tremor, :boats_need_me], 11, 4, 6),  // The doctor's is of the longest kind.
+  )
+  tab = open_after(asked, town: [:atlas])
+  tab.set_reduced_motion(true)
+  tab.resize(390, 800)
+  save = saved_text(tab)
+  var seen = 0
+  for person in Person.all {
+    if tab.is_disabled("Visit {person.title}") { continue }
+    tab.click("Visit {person.title}")
+    expect not tab.overflows_horizontally(css("html, .journal, .question, .forecast"))
+    for at in 1..=tab.count(css(".question")) {
+      question = ".scene > :nth-child({at} of .question)"
+      [button, hint, line] = tab.bounding_boxes(css("{question}, {question} > [id]"))
+        else panic("a question has a hint and a forecast")
+      expect line.y >= hint.y + hint.height and line.y + line.height <= button.y + button.height
+      expect 0.0 <= line.x and line.x + line.width <= 390.0 and line.height >= 18.0
+      expect tab.texts(css("{question} .forecast"))[0].contains("The vane ")
+      seen += 1
+    }
+
+    expect signs(tab) == ["stay {stay}", "go 3"]
+    tab.click("Visit someone else")
+  }
+
+  expect seen == questions and tab.is_visible("{left} errands left")
+  expect signs(tab) == ["stay {stay}", "go 3"] and saved_text(tab) == save
+}
+
+test "in a conversation, a face forecasts her next errand, unless that person will be out"
+    with test_tabs {
+  tab = open_after([], town: [:atlas])
+  ask_about(tab, :hands_fine)
+  tip = "Ask Dr. Sequeira: “Papa says his hands are fine. Are they?” The vane would show stay 3, go 3. She would be staying."
+  expect tab.texts(css("#scene")) == ["Papa"] and tab.attribute(tip, "data-tip") == tip
+  expect tab.attribute(css(".knot[data-tip^='Senhor Lobo']"), "data-tip")
+    == "Senhor Lobo would know, but not in the afternoon. At lunch, at length."
+}
+
+test "a face has a forecast if she can go and find that person, though it's their hour to be out"
+    with test_tabs {
+  tab = open_after([
+    :hands_fine, :in_love, :irene_helps, :irene_moving, :tremor, :courting, :closing,
+    :boats_need_me, :papa_covers, :reprieve, :see_the_world,
+  ])
+  expect tab.texts(css(".now")) == ["Thursday evening"]
+  expect tab.attribute(css(".knot[data-tip*='say about Rui']"), "data-tip")
+    == "Ask Bia: “What do people say about Rui?” The vane would show stay 1, go 2. She would be leaving."
+}
+
+test "on a phone, the longest kind of tip is whole" with test_tabs {
+  tab = open_after([:hands_fine, :tremor, :boats_need_me], town: [:atlas])
+  tab.resize(390, 800)
+  tab.hover(css(".knot[data-tip*='for the tremor']"))
+  wait(1s)
+  expect tab.texts(css("[role=tooltip]")) == [
+    "Ask Dr. Sequeira: “Is there nothing to be done for the tremor?” It depends on the answer. The vane might show stay 1, go 3, and she would be leaving. Or it might not move.",
+  ]
+  tip = tab.bounding_box(css("[role=tooltip]"))
+  expect 0.0 <= tip.x and tip.x + tip.width <= 390.0
+  expect not tab.overflows_horizontally(css("html, [role=tooltip]"))
 }

@@ -1,6 +1,6 @@
 import test_tabs { css, wait }
-import ./playing { open_after }
-import ./sample_weeks { leaving, staying }
+import ./playing { cards, open_after, signs }
+import ./sample_weeks { going_rightly, leaving, staying }
 
 with test_tabs
 
@@ -43,4 +43,19 @@ test "a replay of a week in which she stays counts its way to the same answer" {
   expect tab.texts(css(".progress"))[0].starts_with("1 of 14: ")
   wait(10s)
   expect tab.texts(css(".progress")) == ["Stay 6, go 0. She would stay, just the same."]
+}
+
+test "the shuffle replays the answers that she really got" {
+  tab = open_after(going_rightly, town: [:nobody_else, :cottage, :signed])
+  expect tab.has_text(css(".letter"), "for as long as it lasts")
+    and signs(tab) == ["stay 1", "go 2"]
+  web = (cards(tab, :standing), cards(tab, :defeated), cards(tab, :in_doubt))
+  expect web.0.has("Rui has given his word") and web.0.has("Nothing was put in writing")
+  tab.click("Shuffle the week")
+
+  // The usual answers would have ended this line at a lean of 2.
+  expect (tab.attribute(css("polyline.lived"), "points") else "").ends_with(" 336,-14")
+  wait(11s)
+  expect (cards(tab, :standing), cards(tab, :defeated), cards(tab, :in_doubt)) == web
+  expect tab.texts(css(".progress")) == ["Stay 1, go 2. She would go, just the same."]
 }

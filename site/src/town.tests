@@ -1,3 +1,5 @@
+import test_tabs { open_tab }
+import ./playing { ask_about, saved_town }
 import ./reasons { question_of }
 import ./sample_weeks { every_town }
 
@@ -36,4 +38,22 @@ test "a draw is even among the 41 towns with one to three second answers, leavin
     expect times.size == choices and not times.has(last) and not times.has([])
     expect times.all((_, count) => count == share)
   }
+}
+
+test "a town is drawn before her first errand, and no reload, second tab or errand changes it"
+    with test_tabs {
+  tab = open_tab("/")
+  town = saved_town(tab)
+  expect 1 <= town.size <= 3
+  tab.reload()
+  other = open_tab("/")
+  expect saved_town(other) == town
+  ask_about(other, :hands_fine)
+  ask_about(tab, :good_wage)
+  expect saved_town(tab) == town and tab.is_visible("12 errands left")
+}
+
+test "different players get different towns" with test_tabs {
+  towns = List.filled_by(6, player => saved_town(open_tab("/", browser: "player{player}")))
+  expect Set.of(towns).size >= 4
 }

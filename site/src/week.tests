@@ -1,6 +1,6 @@
 import ./argument { Status }
 import ./reasons { Topic }
-import ./sample_weeks { asking_for_help, every_town, leaving, town_from, week_from, week_of }
+import ./sample_weeks { every_town, leaving, town_from, week_from, week_of }
 
 test "the week begins on Monday morning, evenly balanced" {
   start = Week([])
@@ -36,17 +36,6 @@ test "when nobody who's in has anything to say, she finds those who are out" {
 
   found = week_of(played.asked + [:engaged])
   expect json.try_decode<Week>(json.encode(found)) == found
-}
-
-test "a second answer takes the usual one's place, and what would have followed never opens" {
-  played = week_of(asking_for_help, town: [:tablets, :cottage])
-  expect played.heard()
-    == [:hands_fine, :tremor, :see_the_world, :nothing_steadies, :good_wage, :high_rent, :no_house]
-  elsewhere = week_of(asking_for_help, town: [:atlas])
-  expect elsewhere.heard() == asking_for_help
-  expect elsewhere.loose_ends().filter(it => not played.loose_ends().has(it))
-    == [:tablets_dear, :married_men]
-  expect played.loose_ends().all(it => elsewhere.loose_ends().has(it))
 }
 
 test "hindsight comes only when her errands are over" {

@@ -1,14 +1,24 @@
-import test_tabs { BrowserTab, css, open_tab, wait }
-import ./playing { ask_about, cards, changes_told, open_after, saved_town, signs }
+// What a second answer changes once she has heard it, and that nothing gives it away before.
+import test_tabs { BrowserTab, css }
+import ./playing { ask_about, cards, changes_told, open_after, signs }
 import ./reasons { Reason, second_answer }
 import ./sample_weeks {
-  asking_for_help, asking_rui, asking_whose_dream, going_rightly, going_wrongly,
+  asking_for_help, asking_rui, asking_whose_dream, going_rightly, going_wrongly, week_of,
 }
 import ./town { Town, teller }
 
-with test_tabs
+test "a second answer takes the usual one's place, and what would have followed never opens" {
+  played = week_of(asking_for_help, town: [:tablets, :cottage])
+  expect played.heard()
+    == [:hands_fine, :tremor, :see_the_world, :nothing_steadies, :good_wage, :high_rent, :no_house]
+  elsewhere = week_of(asking_for_help, town: [:atlas])
+  expect elsewhere.heard() == asking_for_help
+  expect elsewhere.loose_ends().filter(it => not played.loose_ends().has(it))
+    == [:tablets_dear, :married_men]
+  expect played.loose_ends().all(it => elsewhere.loose_ends().has(it))
+}
 
-test "Rui may have given his word, which rescues the rumor and defeats her love" {
+test "Rui may have given his word, which rescues the rumor and defeats her love" with test_tabs {
   tab = open_after(asking_rui[..7], town: [:nobody_else])
   expect signs(tab) == ["stay 3", "go 6"]
   ask_about(tab, :nobody_else)
@@ -24,14 +34,15 @@ test "Rui may have given his word, which rescues the rumor and defeats her love"
   expect signs(tab) == ["stay 1", "go 6"] and not tab.has_text(css("body"), "nobody else")
 }
 
-test "in another town, the same question finds that there's nobody else" {
+test "in another town, the same question finds that there's nobody else" with test_tabs {
   tab = open_after(asking_rui[..7], town: [:atlas])
   ask_about(tab, :nobody_else)
   expect changes_told(tab) == ["new there is nobody else"]
   expect signs(tab) == ["stay 3", "go 6"] and not tab.has_text(css("body"), "given his word")
 }
 
-test "the price of the tablets and the rule on cottages can be asked only after the usual answers" {
+test "the price of the tablets and the rule on cottages can be asked only after the usual answers"
+    with test_tabs {
   is_usual = each(false, true)
   tab = open_after(
     asking_for_help[..6],
@@ -68,7 +79,7 @@ test "the price of the tablets and the rule on cottages can be asked only after 
   }
 }
 
-test "either answer about the atlas settles her doubts, one way or the other" {
+test "either answer about the atlas settles her doubts, one way or the other" with test_tabs {
   is_mamas = each(true, false)
   tab = open_after(asking_whose_dream[..6], town: if is_mamas { [:atlas] } else { [:signed] })
   expect cards(tab, :in_doubt).size == 4 and signs(tab) == ["stay 1", "go 3"]
@@ -80,43 +91,11 @@ test "either answer about the atlas settles her doubts, one way or the other" {
   expect signs(tab) == ["stay 1", if is_mamas { "go 3" } else { "go 5" }]
 }
 
-test "her letter has the answer that she got, and not the usual one" {
+test "her letter has the answer that she got, and not the usual one" with test_tabs {
   tab = open_after(going_wrongly, town: [:courting, :signed])
   expect tab.has_text(css(".letter"), "I accept") and signs(tab) == ["stay 1", "go 2"]
   expect tab.has_text(css(".letter"), "Dona Irene has sold her house")
   expect not tab.has_text(css(".letter"), "marry")
-}
-
-test "the shuffle replays the answers that she really got" {
-  tab = open_after(going_rightly, town: [:nobody_else, :cottage, :signed])
-  expect tab.has_text(css(".letter"), "for as long as it lasts")
-    and signs(tab) == ["stay 1", "go 2"]
-  web = (cards(tab, :standing), cards(tab, :defeated), cards(tab, :in_doubt))
-  expect web.0.has("Rui has given his word") and web.0.has("Nothing was put in writing")
-  tab.click("Shuffle the week")
-
-  // The usual answers would have ended this line at a lean of 2.
-  expect (tab.attribute(css("polyline.lived"), "points") else "").ends_with(" 336,-14")
-  wait(11s)
-  expect (cards(tab, :standing), cards(tab, :defeated), cards(tab, :in_doubt)) == web
-  expect tab.texts(css(".progress")) == ["Stay 1, go 2. She would go, just the same."]
-}
-
-test "a town is drawn before her first errand, and no reload, second tab or errand changes it" {
-  tab = open_tab("/")
-  town = saved_town(tab)
-  expect 1 <= town.size <= 3
-  tab.reload()
-  other = open_tab("/")
-  expect saved_town(other) == town
-  ask_about(other, :hands_fine)
-  ask_about(tab, :good_wage)
-  expect saved_town(tab) == town and tab.is_visible("12 errands left")
-}
-
-test "different players get different towns" {
-  towns = List.filled_by(6, player => saved_town(open_tab("/", browser: "player{player}")))
-  expect Set.of(towns).size >= 4
 }
 
 // All the words on the page, and where each card, face and loose thread is.
@@ -144,7 +123,8 @@ fn sights_before(asked: [Reason], town: Town) -> List<Text?> {
   street + [door]
 }
 
-test "until she asks one of the six, the page is the same whichever answer she would get" {
+test "until she asks one of the six, the page is the same whichever answer she would get"
+    with test_tabs {
   set_time_limit(120s)
   (asked, other) = each<(List<Reason>, Reason)>(
     (asking_rui, :atlas),
