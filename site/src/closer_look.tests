@@ -1,6 +1,5 @@
 import test_tabs { css }
-import ./layout
-import ./playing { ask_about, cards, listed, open_after, signs }
+import ./playing { listed, open_after }
 
 with test_tabs
 
@@ -33,34 +32,4 @@ test "a motive in doubt says what it would count" {
   tab = open_after([:closing, :good_wage, :reprieve])
   tab.click("This could be my life’s work: in doubt")
   expect tab.has_text(css(".why"), "nothing settles. If it stood, it would count 3 toward “go”.")
-}
-
-test "the closing objects to the wage as it does to the work, until it's all signed" {
-  tab = open_after([:good_wage, :irene_helps, :closing])
-  expect signs(tab) == ["stay 0", "go 0"]
-  expect tab.count(css(".objection.standing [d='{layout.thread(:closing, :good_wage).path()}']"))
-    == 1
-  tab.click("I could send money home: defeated")
-  expect listed(tab, "Objections to it") == ["standing the observatory is closing"]
-  tab.click(css("dialog .mention"))
-  expect listed(tab, "It objects to")
-    == ["defeated this could be my life’s work", "defeated i could send money home"]
-  tab.click("Close")
-
-  ask_about(tab, :reprieve)
-  expect signs(tab) == ["stay 0", "go 0"]
-  expect cards(tab, :in_doubt) == [
-    "I could send money home",
-    "This could be my life’s work",
-    "The observatory is closing",
-    "The minister will keep it open",
-  ]
-
-  for reason in [Reason.minister_gone, :signed] {
-    tab.click("Walk on")
-    ask_about(tab, reason)
-  }
-
-  expect tab.is_visible("The observatory is closing: defeated")
-  expect signs(tab) == ["stay 0", "go 4"]
 }

@@ -1,3 +1,8 @@
+import test_tabs { css }
+import ./layout
+import ./playing { ask_about, cards, listed, open_after, signs }
+import ./sample_weeks { wage_lost }
+
 test "her father needs her, unless the neighbor can help, unless the neighbor is moving" {
   var held: List<Reason> = [:papa_needs_me, :real_work]
   expect Mind(held).lean() == 0 and Mind(held).decision() == :stay
@@ -41,6 +46,50 @@ test "the closing takes the wage and the work, but she may still go to see the w
   mind = Mind([:real_work, :good_wage, :see_the_world, :closing])
   expect mind.status(:good_wage) == :defeated and mind.status(:real_work) == :defeated
   expect (mind.pull(:go), mind.decision()) == (2, :go)
+}
+
+test "the closing objects to the wage as it does to the work, until it's all signed"
+    with test_tabs {
+  tab = open_after([:good_wage, :irene_helps, :closing])
+  expect signs(tab) == ["stay 0", "go 0"]
+  expect tab.count(css(".objection.standing [d='{layout.thread(:closing, :good_wage).path()}']"))
+    == 1
+  tab.click("I could send money home: defeated")
+  expect listed(tab, "Objections to it") == ["standing the observatory is closing"]
+  tab.click(css("dialog .mention"))
+  expect listed(tab, "It objects to")
+    == ["defeated this could be my life’s work", "defeated i could send money home"]
+  tab.click("Close")
+
+  ask_about(tab, :reprieve)
+  expect signs(tab) == ["stay 0", "go 0"]
+  expect cards(tab, :in_doubt) == [
+    "I could send money home",
+    "This could be my life’s work",
+    "The observatory is closing",
+    "The minister will keep it open",
+  ]
+
+  for reason in [Reason.minister_gone, :signed] {
+    tab.click("Walk on")
+    ask_about(tab, reason)
+  }
+
+  expect tab.is_visible("The observatory is closing: defeated")
+  expect signs(tab) == ["stay 0", "go 4"]
+}
+
+test "a saved week that would send her for the wage keeps her home, since the post is closing"
+    with test_tabs {
+  tab = open_after(wage_lost)
+  expect tab.is_visible("Marta is staying") and signs(tab) == ["stay 3", "go 2"]
+  for card in [
+    "I could send money home: defeated", "We could never afford them: standing",
+    "New tablets could steady it: defeated", "The tremor will get worse: standing",
+    "The boats rely on my repairs: standing", "I want to see the world: standing",
+  ] {
+    expect tab.is_visible(card)
+  }
 }
 
 test "whose dream it was stays in doubt, and the world with it, until she finds the atlas" {

@@ -3,7 +3,7 @@ import test_tabs { BrowserTab, css, wait }
 import ./letter { write }
 import ./playing { lit_cards, open_after }
 import ./reasons { Reason }
-import ./sample_weeks { going_anyway, week_of }
+import ./sample_weeks { going_anyway, leaving, staying, week_of }
 import ./wording
 
 with test_tabs
@@ -26,6 +26,46 @@ fn expect_chosen(tab: BrowserTab, expected: Reason?) {
   reasons = Reason.all.filter(it => it == expected)
   expect lit_cards(tab) == reasons.map(it => "{it.label}")
   expect tab.texts(css(".chosen")) == reasons.map(words_for)
+}
+
+test "pointing at a sentence lights its reason in the web" {
+  tab = open_after(staying)
+  tab.hover(css(".sentence", text: "My father is seventy-four, and he needs me."))
+  expect lit_cards(tab) == ["Papa needs me here"]
+}
+
+test "the keyboard can find out which reason a sentence stands for" {
+  tab = open_after(staying)
+  tab.focus(css("#scene"))
+  tab.press("tab")
+  expect lit_cards(tab) == ["Papa needs me here"]
+}
+
+type Means = mouse | keyboard | finger
+
+test "each sentence lights its own card and no other, by mouse, keyboard or finger" {
+  (means, asked) = (Means.all[each(0..3)], each(leaving, staying))
+  tab = open_after(asked)
+  tab.focus(css("#scene"))
+  written = write(week_of(asked).mind())
+  for reason in written.paragraphs.flat_map(it => it.reasons) {
+    sentence = css(".sentence", text: wording.sentence(reason, written))
+    match means {
+      :mouse => tab.hover(sentence)
+      :keyboard => tab.press("tab")
+      :finger => tab.tap(sentence)
+    }
+
+    expect lit_cards(tab) == ["{reason.label}"]
+  }
+
+  match means {
+    :mouse => tab.hover(css(".signature"))
+    :keyboard => tab.press("tab")
+    :finger => tab.tap(css(".signature"))
+  }
+
+  expect tab.count(css(".lit")) == 0
 }
 
 test "a sentence's card stays lit through more taps, and while a finger scrolls the letter" {

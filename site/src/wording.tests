@@ -1,4 +1,7 @@
+import test_tabs { BrowserTab, css }
+import ./playing { expect_copy_is_whole, lit_cards, open_after, signs }
 import ./reasons { Side, question_of }
+import ./sample_weeks { going_anyway, grieving, price_unheard, wage_forgone, wage_lost, wage_taken }
 
 // Words that belong to one reason alone. The letter's tests look a reason up by `sentence`, so they
 // wouldn't notice if it had been given the sentence of the reason that it defeats.
@@ -128,4 +131,93 @@ test "whatever she has heard, each sentence fits her answer" {
 fn expect_ending(text: Str, is_due: Bool, is_reworded: Bool, usual: Str, reworded: Str) {
   expect text.contains(reworded) == (is_due and is_reworded)
   expect text.contains(usual) == (is_due and not is_reworded)
+}
+
+test "when she accepts, she knows that she's coming in spite of the closing and of her misgivings"
+    with test_tabs {
+  tab = open_after(going_anyway)
+  expect signs(tab) == ["stay 1", "go 2"] and not tab.has_text(css(".letter"), "wage")
+  expect_sentence(
+    tab,
+    :closing,
+    "The newspaper says that your observatory is to close, so I am coming for as long as it lasts.",
+  )
+  expect_sentence(
+    tab,
+    :not_good_enough,
+    "I have no diploma, and I do not believe I am equal to the post, but I mean to try.",
+  )
+  expect_sentence(tab, :tablets, "There are new tablets that can keep him steady for years.")
+}
+
+test "when she declines, she knows that the wage would have paid for the tablets" with test_tabs {
+  tab = open_after(wage_forgone)
+  expect signs(tab) == ["stay 3", "go 3"]
+  expect_sentence(
+    tab,
+    :tablets,
+    "There are new tablets that could keep him steady for years, and your wage would have paid for them.",
+  )
+}
+
+test "when she takes the wage, she can count on the tablets" with test_tabs {
+  tab = open_after(wage_taken)
+  expect signs(tab) == ["stay 0", "go 3"]
+  expect_sentence(tab, :tablets, "There are new tablets that can keep him steady for years.")
+  expect_sentence(
+    tab,
+    :not_good_enough,
+    "I have no diploma, and I do not believe I am equal to the post, but I mean to try.",
+  )
+}
+
+test "when she declines, she doesn't speak of coming, or of a price that she never heard"
+    with test_tabs {
+  asked = each(wage_lost, price_unheard)
+  tab = open_after(asked)
+  expect_sentence(tab, :closing, "The newspaper says that your observatory is to close.")
+  expect_sentence(
+    tab,
+    :not_good_enough,
+    "I have no diploma, and I do not believe I am equal to the post.",
+  )
+  if asked == price_unheard {
+    expect signs(tab) == ["stay 2", "go 2"]
+    expect_sentence(tab, :tablets, "There are new tablets that can keep him steady for years.")
+  }
+}
+
+test "when she accepts, she knows that grief will follow her" with test_tabs {
+  tab = open_after(grieving + [:good_wage], town: [:courting, :tablets, :atlas])
+  expect signs(tab) == ["stay 0", "go 1"] and tab.has_text(css(".letter"), "I accept the post.")
+  expect_sentence(
+    tab,
+    :running_away,
+    "I buried my mother last winter, and I know that grief will follow me aboard.",
+  )
+}
+
+test "when she declines, grief would only follow her" with test_tabs {
+  tab = open_after(grieving + [:nobody_else], town: [:courting, :tablets, :atlas])
+  expect signs(tab) == ["stay 2", "go 0"] and tab.has_text(css(".letter"), "I must decline")
+  expect_sentence(
+    tab,
+    :running_away,
+    "I buried my mother last winter, and grief would only follow me aboard.",
+  )
+}
+
+test "once she knows that she isn't running from grief, her acceptance leaves it out"
+    with test_tabs {
+  tab = open_after(grieving + [:always_wanted], town: [:courting, :tablets, :atlas])
+  expect signs(tab) == ["stay 0", "go 2"] and tab.has_text(css(".letter"), "I accept the post.")
+  expect not tab.has_text(css(".letter"), "grief")
+}
+
+// These words are one whole sentence of the letter, light this reason's card, and get copied.
+fn expect_sentence(tab: BrowserTab, reason: Reason, words: Str) {
+  expect tab.texts(css(".sentence")).has(words)
+  tab.hover(css(".sentence", text: words))
+  expect lit_cards(tab) == ["{reason.label}"]
+  expect_copy_is_whole(tab)
 }
