@@ -1,15 +1,26 @@
+// What zooms and pans the web, and what leaves it alone.
 import test_tabs { BoundingBox, BrowserTab, css, open_tab, wait }
-import ./playing { ask_about, go_back_to_monday, open_after }
+import ./playing { ask_about, go_back_to_monday, is_within, open_after }
 import ./sample_weeks { leaving, wage_lost }
 import ./wording
 
 with test_tabs
 
+// How many times the web is magnified. It's rounded only enough to lose the browser's own rounding.
+fn magnification(tab: BrowserTab) -> F64 {
+  [frame, picture] = tab.bounding_boxes(css(".attic, .hanging")) else panic("the web isn't showing")
+  (picture.width / frame.width * 100_000.0).round() / 100_000.0
+}
+
+// The web takes a moment to glide to a new zoom.
+fn let_it_settle() { wait(1s) }
+
 test "on a phone, the page fits and a new reason is shown large enough to read" {
   tab = open_after([:good_wage, :irene_helps, :irene_moving])
   tab.resize(390, 720)
+  expect tab.bounding_box(css(".web")).width == tab.bounding_box(css("html")).width
   ask_about(tab, :courting)
-  wait(1s)
+  let_it_settle()
   (card, frame) = (tab.bounding_box(css(".lit")), tab.bounding_box(css(".attic")))
   expect card.width > 85.0
   expect is_within(card, frame)
@@ -20,23 +31,74 @@ test "on a phone, the page fits and a new reason is shown large enough to read" 
   expect tab.count(css(".why")) == 1
 }
 
-test "on a phone, the web can be zoomed to follow a replay" {
-  tab = open_after(leaving)
-  tab.resize(390, 720)
-  tab.click("Shuffle the week")
-  tab.click("Zoom in")
-  wait(2s)
-  expect tab.bounding_box(css(".web")).width == 780.0
+type Parting = walk_on | face | monday | other_tab
+
+// The first two are small screens, and the third is the first one turned.
+const upright_tablet = (600, 960)
+const turned_phone = (800, 390)
+const turned_tablet = (960, 600)
+
+test "however a conversation ends, and on whatever screen, it undoes a zoom only if it made one" {
+  set_time_limit(120s)
+  parting = each(Parting.all)
+  (own_zoom, first_screen, last_screen) = each(
+    (1.0, upright_tablet, turned_tablet),
+    (2.0, upright_tablet, upright_tablet),
+    (2.0, turned_phone, turned_phone),
+    (2.0, turned_tablet, turned_tablet),
+  )
+  tab = open_after([])
+
+  // Two conversations run one after the other, so the first can't leave anything for the second.
+  for (question, start, end) in [
+    (Reason.hands_fine, first_screen, turned_tablet),
+    (Reason.see_the_world, turned_tablet, last_screen),
+  ] {
+    tab.resize(start.0, start.1)
+    if own_zoom == 2.0 {
+      tab.press_in("The web of her reasons", "0")
+      tab.click("Zoom in")
+      let_it_settle()
+    }
+
+    expect magnification(tab) == own_zoom
+    (chosen, does_zoom) = (tab.bounding_box(css(".web")), start != turned_tablet)
+    ask_about(tab, question)
+    let_it_settle()
+    expect magnification(tab) == if does_zoom { 2.2 } else { own_zoom }
+    if not does_zoom { expect tab.bounding_box(css(".web")) == chosen }
+
+    tab.resize(end.0, end.1)
+    end_conversation(tab, parting)
+    let_it_settle()
+    expect tab.is_visible("Whom should she visit?")
+    expect magnification(tab) == if does_zoom { 1.0 } else { own_zoom }
+
+    // The keyboard may have panned to the face.
+    if start == end and parting != :face { expect tab.bounding_box(css(".web")) == chosen }
+  }
 }
 
-test "only a conversation moves the player's zoom, and it shows the whole web when it ends" {
+fn end_conversation(tab: BrowserTab, parting: Parting) {
+  match parting {
+    :walk_on => tab.click("Walk on")
+    :face => {
+      tab.press_in(css(".web > :nth-child(1 of [data-tip^=Ask])"), "enter")
+      tab.click("Visit someone else")
+    }
+    :monday => go_back_to_monday(tab, :same_town)
+    :other_tab => go_back_to_monday(open_tab("/"), :same_town)
+  }
+}
+
+test "only a conversation moves the player's zoom, and her last shows the whole web when it ends" {
   tab = open_after(leaving[..13])
   tab.resize(390, 720)
   zoom_and_press(tab, ["Visit Mama", "Visit someone else", "How she thinks", "Close"])
   ask_about(tab, :always_wanted)
   tab.click("Go home and write")
-  wait(1s)
-  expect tab.bounding_box(css(".web")).width == 390.0
+  let_it_settle()
+  expect magnification(tab) == 1.0
   zoom_and_press(tab, [
     "Shuffle the week", "Shuffle again", "Back to the letter", "Copy the letter",
   ])
@@ -45,83 +107,23 @@ test "only a conversation moves the player's zoom, and it shows the whole web wh
 // Zooms in, and expects the web to stay just there through each of these presses.
 fn zoom_and_press(tab: BrowserTab, buttons: [Str]) {
   tab.click("Zoom in")
-  wait(1s)
+  let_it_settle()
+  expect magnification(tab) == 2.0
   chosen = tab.bounding_box(css(".web"))
-  expect chosen.width == 780.0
   for button in buttons {
     tab.click(button)
-    wait(1s)
+    let_it_settle()
     expect tab.bounding_box(css(".web")) == chosen
   }
 }
 
-test "a conversation's zoom ends with it, though a tablet was turned meanwhile" {
-  tab = open_after([])
-  tab.resize(600, 960)
-  ask_about(tab, :hands_fine)
-  expect magnification(tab) == "2.2"
-  tab.resize(960, 600)
-  tab.click("Walk on")
-  expect magnification(tab) == "1.0"
-  ask_about(tab, :see_the_world)
-  expect magnification(tab) == "1.0"
-  tab.click("Walk on")
-  expect magnification(tab) == "1.0"
-}
-
-test "a conversation that didn't zoom leaves the player's zoom, even if the tablet is turned" {
-  tab = open_after([])
-  tab.resize(960, 600)
+test "on a phone, the web can be zoomed to follow a replay" {
+  tab = open_after(leaving)
+  tab.resize(390, 720)
+  tab.click("Shuffle the week")
   tab.click("Zoom in")
-  expect magnification(tab) == "2.0"
-  chosen = tab.bounding_box(css(".web"))
-  ask_about(tab, :hands_fine)
-  expect magnification(tab) == "2.0" and tab.bounding_box(css(".web")) == chosen
-  is_turned = each(false, true)
-  if is_turned { tab.resize(600, 960) }
-  tab.click("Walk on")
-  expect magnification(tab) == "2.0"
-  if not is_turned { expect tab.bounding_box(css(".web")) == chosen }
-}
-
-type Parting = walk_on | face | monday | other_tab
-
-test "however a conversation ends, and on whatever screen, it undoes a zoom only if it made one" {
-  set_time_limit(120s)
-  parting = Parting.all[each(0..Parting.all.size)]
-  (first_width, first_height, zooms) = each((600, 960, true), (800, 390, true), (960, 600, false))
-  tab = open_after([])
-
-  // Two conversations run one after the other, so the first can't leave anything for the second.
-  for (question, start, end, does_zoom) in [
-    (Reason.hands_fine, (first_width, first_height), (960, 600), zooms),
-    (Reason.see_the_world, (960, 600), (first_width, first_height), false),
-  ] {
-    tab.resize(start.0, start.1)
-    tab.press_in("The web of her reasons", "0")
-    tab.click("Zoom in")
-    ask_about(tab, question)
-    expect magnification(tab) == if does_zoom { "2.2" } else { "2.0" }
-    tab.resize(end.0, end.1)
-    match parting {
-      :walk_on => tab.click("Walk on")
-      :face => {
-        tab.press_in(css(".web > :nth-child(1 of [data-tip^=Ask])"), "enter")
-        tab.click("Visit someone else")
-      }
-      :monday => go_back_to_monday(tab, :same_town)
-      :other_tab => go_back_to_monday(open_tab("/"), :same_town)
-    }
-
-    expect tab.is_visible("Whom should she visit?")
-    expect magnification(tab) == if does_zoom { "1.0" } else { "2.0" }
-  }
-}
-
-// How many times the web is magnified, once it has stopped gliding.
-fn magnification(tab: BrowserTab) -> Text {
-  wait(1s)
-  (tab.bounding_box(css(".hanging")).width / tab.bounding_box(css(".attic")).width).to_fixed(1)
+  wait(2s)
+  expect magnification(tab) == 2.0
 }
 
 test "in a web that's zoomed in twice, Tab shows each card that it reaches" {
@@ -129,13 +131,12 @@ test "in a web that's zoomed in twice, Tab shows each card that it reaches" {
   tab.resize(1440, 860)
   tab.click("Zoom in")
   tab.click("Zoom in")
-  wait(1s)
-  width = tab.bounding_box(css(".web")).width
+  let_it_settle()
   tab.focus("The web of her reasons")
   for _ in 0..16 {
     tab.press("tab")
     expect is_within(tab.bounding_box(css(".reason:focus")), tab.bounding_box(css(".attic")))
-    expect (tab.bounding_box(css(".web")).width - width).abs() < 0.01
+    expect magnification(tab) == 4.0
   }
 }
 
@@ -145,22 +146,22 @@ test "the keyboard pans to any card or face that's out of the frame, and to no o
   tab = open_after(wage_lost[..13])
   tab.resize(width, height)
   for _ in 0..scale / 2 { tab.click("Zoom in") }
-  wait(1s)
+  let_it_settle()
   tab.focus("The web of her reasons")
   count = tab.count(css(".web > button"))
   window = BoundingBox { x: 0.0, y: 0.0, width: F64(width), height: F64(height) }
-  for stop in 0..count { expect_shown_by(tab, "tab", stop, window) }
-  for stop in reverse 0..count - 1 { expect_shown_by(tab, "shift+tab", stop, window) }
+  for stop in 0..count { expect_shown_by(tab, "tab", stop, window, F64(scale)) }
+  for stop in reverse 0..count - 1 { expect_shown_by(tab, "shift+tab", stop, window, F64(scale)) }
 }
 
 // Presses a key that brings the focus to the card or face that's at this place among them.
-fn expect_shown_by(tab: BrowserTab, key: Str, stop: Int, window: BoundingBox) {
+fn expect_shown_by(tab: BrowserTab, key: Str, stop: Int, window: BoundingBox, zoom: F64) {
   button = ".web > :nth-child({stop + 1} of button)"
   before = look_at(tab, button)
   tab.press(key)
   after = look_at(tab, "{button}:focus")
   expect is_within(after.button, after.frame) and is_within(after.button, window)
-  expect (after.pan.width - before.pan.width).abs() < 0.01
+  expect magnification(tab) == zoom
   expect (after.pan == before.pan) == is_within(before.button, before.frame)
 }
 
@@ -177,7 +178,7 @@ test "a click or a tap on a card that's partly out of the frame doesn't pan" {
   tab = open_after(wage_lost)
   tab.resize(1440, 860)
   tab.click("Zoom in")
-  wait(1s)
+  let_it_settle()
   tablets = ".reason[aria-label^='New tablets']"
   before = look_at(tab, tablets)
   (card, frame) = (before.button, before.frame)
@@ -193,7 +194,7 @@ test "a click or a tap on a card that's partly out of the frame doesn't pan" {
     tab.finger_up()
   }
 
-  wait(1s)
+  let_it_settle()
   expect tab.count(css(".why")) == 1 and look_at(tab, tablets) == before
   tab.click("Close")
   expect look_at(tab, "{tablets}:focus") == before
@@ -203,7 +204,7 @@ test "lighting a card that's out of the frame from its sentence doesn't pan" {
   tab = open_after(wage_lost)
   tab.resize(1440, 860)
   tab.click("Zoom in")
-  wait(1s)
+  let_it_settle()
   before = tab.bounding_box(css(".web"))
   if each(true, false) {
     tab.hover(css(".sentence", text: wording.usual_sentence(:in_love)))
@@ -214,61 +215,4 @@ test "lighting a card that's out of the frame from its sentence doesn't pan" {
 
   expect not is_within(tab.bounding_box(css(".lit")), tab.bounding_box(css(".attic")))
   expect tab.bounding_box(css(".web")) == before
-}
-
-fn is_within(inner: BoundingBox, outer: BoundingBox) -> Bool {
-  outer.x <= inner.x
-    and inner.x + inner.width <= outer.x + outer.width
-    and outer.y <= inner.y
-    and inner.y + inner.height <= outer.y + outer.height
-}
-
-test "the web is still there on a 1280 by 1024 screen that's magnified to 400%" {
-  tab = open_after(leaving)
-  tab.resize(320, 256)
-  expect not tab.overflows_horizontally(css("html"))
-  expect tab.bounding_box(css(".web")).width > 200.0
-}
-
-test "in a small, square window, the key doesn't lie over a card" {
-  tab = open_after([:closing, :in_love, :reprieve, :hands_fine, :minister_gone, :signed])
-  tab.resize(720, 700)
-  card = tab.bounding_box("It’s all signed, in my name: standing")
-  expect not (tab.is_visible(css(".legend")) and tab.bounding_box(css(".legend")).overlaps(card))
-}
-
-test "in a window of any shape, the web and the vane have room and nothing covers a card" {
-  set_time_limit(120s)
-  tab = open_after(leaving[..6])
-  height = each(256, 400, 500, 700, 900)
-  for width in [320, 420, 540, 568, 640, 720, 800, 880, 1024, 1440] {
-    tab.resize(width, height)
-    expect not tab.overflows_horizontally(css("html, .journal"))
-    web = tab.bounding_box(css(".web"))
-    expect web.width > 200.0 and tab.bounding_box(css(".sky")).height > 70.0
-
-    opener = tab.bounding_box("Her reasons")
-    expect is_within(opener, tab.bounding_box(css(".sky"))) == (width <= min(height, 1000))
-    expect not tab.bounding_boxes(css(".swallow, .ring, .sign")).any(it => it.overlaps(opener))
-
-    var overlays = tab.bounding_boxes(css(".attic button:not(.plain)"))
-    if tab.is_visible(css(".legend")) {
-      key = tab.bounding_box(css(".legend"))
-      expect not overlays.any(it => it.overlaps(key))
-      overlays.push(key)
-    }
-
-    expect Reason.all.filter(reason => overlays.any(it => it.overlaps(place_in(web, reason)))) == []
-  }
-}
-
-// Where a reason's card is, or would be once she had heard it.
-fn place_in(web: BoundingBox, reason: Reason) -> BoundingBox {
-  (middle, scale) = (layout.place(reason), web.width / layout.width)
-  BoundingBox {
-    x: web.x + scale * (middle.x - layout.card_width / 2.0),
-    y: web.y + scale * (middle.y - layout.card_height / 2.0),
-    width: scale * layout.card_width,
-    height: scale * layout.card_height,
-  }
 }

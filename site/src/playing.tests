@@ -4,7 +4,7 @@
 // `set_time_limit(120s)`, so that they pass on a slower machine too. No helper can say that for
 // them.
 import json
-import test_tabs { BrowserTab, css, open_tab }
+import test_tabs { BoundingBox, BrowserTab, css, open_tab }
 import ./argument { Status }
 import ./reasons { Reason }
 import ./sample_weeks { week_of }
@@ -103,4 +103,11 @@ pub fn forecast_at_door(tab: BrowserTab, question: Reason) -> Text {
   lines = tab.texts(css(".question[aria-label='{conversation(question).question}'] .forecast"))
   tab.click("Visit someone else")
   lines.join("\n")
+}
+
+pub fn is_within(inner: BoundingBox, outer: BoundingBox) -> Bool {
+  outer.x <= inner.x
+    and inner.x + inner.width <= outer.x + outer.width
+    and outer.y <= inner.y
+    and inner.y + inner.height <= outer.y + outer.height
 }
