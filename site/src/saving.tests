@@ -66,16 +66,6 @@ test "a reload in the middle of a conversation keeps what she heard" with test_t
 
 const apology = "The saved week couldn’t be read, so this is a new one."
 
-test "a damaged save gives a new week" with test_tabs {
-  tab = open_with_save(each(`{"asked":["atlas"]}`, "nonsense"))
-  expect tab.is_visible("14 errands left")
-}
-
-test "a player whose save was cut short is told that the week is lost" with test_tabs {
-  tab = open_with_save(`{"asked":["hands_fine","tremor","clos`)
-  expect tab.is_visible(apology)
-}
-
 test "whatever is saved, the player gets that week or else is told, until the next one is saved"
     with test_tabs {
   whole = save_of([:hands_fine, :tremor])
@@ -83,6 +73,9 @@ test "whatever is saved, the player gets that week or else is told, until the ne
     (none, 14, false),
     (save_of([]), 14, false),
     (whole, 12, false),
+    ("nonsense", 14, true),
+    (`{"asked":["atlas"]}`, 14, true),
+    (`{"asked":["hands_fine","tremor","clos`, 14, true),
     (whole.replace("]}", ""), 14, true),
     (whole.replace("tremor", "hands_fine"), 14, true),
     (whole.replace("tremor", "atlas"), 14, true),
