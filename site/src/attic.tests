@@ -1,7 +1,7 @@
 // What zooms and pans the web, and what leaves it alone.
 import test_tabs { BoundingBox, BrowserTab, css, open_tab, wait }
 import ./playing { ask_about, go_back_to_monday, is_within, open_after }
-import ./sample_weeks { leaving, wage_lost }
+import ./sample_weeks { going_anyway, leaving, wage_lost }
 import ./wording
 
 with test_tabs
@@ -14,6 +14,22 @@ fn magnification(tab: BrowserTab) -> F64 {
 
 // The web takes a moment to glide to a new zoom.
 fn let_it_settle() { wait(1s) }
+
+test "the buttons zoom in as far as four times, and out again" {
+  tab = open_after(going_anyway, town: [:atlas])
+  tab.resize(1440, 860)
+  whole = tab.bounding_box(css(".web"))
+  for (button, zoom) in [
+    ("Zoom in", 2.0), ("Zoom in", 4.0), ("Zoom in", 4.0), ("Zoom out", 2.0), ("Show all", 1.0),
+  ] {
+    tab.click(button)
+    let_it_settle()
+    expect magnification(tab) == zoom
+  }
+
+  expect tab.bounding_box(css(".web")) == whole
+    and is_within(whole, tab.bounding_box(css(".attic")))
+}
 
 test "on a phone, the page fits and a new reason is shown large enough to read" {
   tab = open_after([:good_wage, :irene_helps, :irene_moving])

@@ -1,5 +1,5 @@
 import test_tabs { css, open_tab }
-import ./playing { ask_about, calendar_words, open_after }
+import ./playing { ask_about, calendar_words, go_back_to_monday, open_after }
 
 with test_tabs
 
@@ -11,6 +11,25 @@ test "Monday morning shows who's in, and how much there is to ask them" {
     "1 question",
   ]
   expect tab.is_disabled("Visit Dona Irene") and not tab.is_disabled("Visit Papa")
+}
+
+test "the premise shows, and “Back to Monday” doesn't, just while she has asked nothing" {
+  tab = open_tab("/")
+  premise = "Marta mends barometers in Porto Manso"
+  expect tab.texts(css(".scene > p"))[0].starts_with(premise)
+  expect not tab.is_visible("Back to Monday")
+  tab.click("Visit Mama")
+  expect tab.texts(css(".scene > p"))[0]
+    .starts_with("The path climbs through gorse to the cemetery.")
+  tab.click("What’s out there, Mama?")
+  tab.click("Walk on")
+  expect not tab.has_text(css(".scene"), premise) and tab.is_visible("Back to Monday")
+  expect tab.is_disabled("Visit Mama") and tab.texts(css("#door-mama")) == ["Nothing to ask"]
+  expect tab.is_disabled("Visit Papa") and tab.texts(css("#door-papa")) == ["Asleep in his chair"]
+
+  go_back_to_monday(tab, :same_town)
+  expect tab.texts(css(".scene > p"))[0].starts_with(premise)
+  expect not tab.is_visible("Back to Monday")
 }
 
 test "a question takes an errand, and turning back at the door doesn't" {

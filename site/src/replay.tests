@@ -1,6 +1,6 @@
 import test_tabs { css, wait }
 import ./playing { cards, open_after, signs }
-import ./sample_weeks { going_rightly, leaving, staying }
+import ./sample_weeks { going_rightly, leaving, staying, wage_forgone }
 
 with test_tabs
 
@@ -43,6 +43,14 @@ test "a replay of a week in which she stays counts its way to the same answer" {
   expect tab.texts(css(".progress"))[0].starts_with("1 of 14: ")
   wait(10s)
   expect tab.texts(css(".progress")) == ["Stay 6, go 0. She would stay, just the same."]
+}
+
+test "a replay of a tie ends with her staying" {
+  tab = open_after(wage_forgone, town: [:atlas])
+  expect signs(tab) == ["stay 3", "go 3"] and tab.has_text(css(".letter"), "on a tie")
+  tab.click("Shuffle the week")
+  wait(11s)
+  expect tab.texts(css(".progress")) == ["Stay 3, go 3. She would stay, just the same."]
 }
 
 test "the shuffle replays the answers that she really got" {

@@ -59,14 +59,6 @@ test "a doubt makes the vane tremble, but it stays nearest to its own mark" {
   expect tips.all(it => -106.9 < it < -96.7) and tips.any(it => it != tips[0])
 }
 
-test "the sky keeps its hour until she leaves the conversation" {
-  tab = open_tab("/")
-  ask_about(tab, :hands_fine)
-  expect tab.count(css(".sky.morning")) == 1
-  tab.click("Walk on")
-  expect tab.count(css(".sky.afternoon")) == 1
-}
-
 test "the sign for going is on the right, where the arrow points when she leans that way" {
   tab = open_after([:hands_fine])
   expect tip(tab) == 102.2

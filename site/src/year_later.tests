@@ -1,6 +1,6 @@
 import test_tabs { BrowserTab, css }
 import ./playing { ask_about, older_save_of, open_after, open_with_save, signs }
-import ./sample_weeks { going_anyway, going_rightly, going_wrongly, staying }
+import ./sample_weeks { going_anyway, going_rightly, going_wrongly, staying, wage_forgone }
 import ./town { Town }
 
 with test_tabs
@@ -79,6 +79,14 @@ test "a Marta who declined is told of as one who stayed, whether or not she was 
   tab.click("A year later")
   expect reckoning(tab) == [pulls, "Knowing everything, she would have {ending}"]
   expect tab.texts(css(".passage")).count(it => it.contains("stayed")) == 6
+}
+
+test "in one town, the year has the same pulls whether she stayed on a tie or sailed" {
+  (asked, opening) = each((wage_forgone, "Marta stayed."), (going_anyway, "Marta sailed."))
+  tab = open_after(asked, town: [:atlas])
+  tab.click("A year later")
+  expect tab.texts(css(".scene > p"))[0].starts_with(opening)
+  expect reckoning(tab)[0] == "Stay 2, go 4."
 }
 
 test "there's no way to a year later until the letter is showing" {
