@@ -2,11 +2,7 @@
 // With forced colors on, the page still shows what it points at.
 import { writeFileSync } from "node:fs";
 import { chromium, withTab } from "./lib/chromium.mjs";
-
-const friday = [
-  "hands_fine", "boats_need_me", "in_love", "tremor", "not_good_enough", "closing", "tablets",
-  "engaged", "reprieve", "minister_gone", "good_wage", "bia_wrong", "see_the_world", "lobo_jilted",
-];
+import { weekAfter } from "./lib/sample_weeks.mjs";
 
 // This goes by brightness, since a hue alone may not be seen, and a few stray pixels don't count.
 function differ(one, other) {
@@ -20,8 +16,7 @@ function expect(isTrue, scheme, what) {
 }
 
 function open(tab, scheme, errands) {
-  const week = { town: ["atlas"], asked: friday.slice(0, errands) };
-  return tab.open(week, { width: 1440, height: 860, scheme, isForced: true });
+  return tab.open(weekAfter(errands), { width: 1440, height: 860, scheme, isForced: true });
 }
 
 // Draws one element with each of these classes in turn, so that nothing else differs, not even how

@@ -1,4 +1,5 @@
-// Opens the built site in Chromium, for what a page test can't do: force colors and read pixels.
+// Opens the built site in Chromium, for what a page test can't do: force colors, read pixels and
+// refuse the clipboard.
 import { spawn, spawnSync } from "node:child_process";
 import { once } from "node:events";
 import { mkdtemp, readFile, rm } from "node:fs/promises";
@@ -62,10 +63,11 @@ function connect(browser) {
 class Tab {
   constructor(send, address) { Object.assign(this, { send, address }); }
 
-  // Runs a function in the page.
+  // Runs a function in the page, with the rights that a player's click would give it.
   async run(code, ...values) {
     const { result, exceptionDetails } = await this.send("Runtime.evaluate", {
       expression: `(${code})(...${JSON.stringify(values)})`, awaitPromise: true, returnByValue: true,
+      userGesture: true,
     });
     if (exceptionDetails) throw new Error(result.description);
     return result.value;
@@ -91,6 +93,12 @@ class Tab {
     await this.run(async () => {
       while (!document.querySelector(".web")) await new Promise(requestAnimationFrame);
     });
+  }
+
+  // The setting is "granted" or "denied". Only a page that has the focus may copy at all.
+  async setClipboardPermission(setting) {
+    await this.send("Emulation.setFocusEmulationEnabled", { enabled: true });
+    await this.send("Browser.setPermission", { permission: { name: "clipboard-write" }, setting });
   }
 
   // The box of each element that matches, in the page's order.
