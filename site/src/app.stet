@@ -31,7 +31,7 @@ view Page() {
         :street if game.played.is_over() => <LastNight/>
         :street => <Street/>
         :doorstep(person) => <Doorstep person={person}/>
-        :talking(reason) => <Talk reason={reason}/>
+        :talking(answer) => <Talk answer={answer}/>
         :replay(heard) => <Replay heard={heard}/>
         :year_later(whole) => <YearLater whole={whole}/>
       }

@@ -10,7 +10,7 @@ import ./reasons { Reason }
 pub view Attic() {
   var zoom = Zoom()
   var has_conversation_zoomed = false
-  live discussed: Reason? = if game.scene is :talking(reason) { reason } else { none }
+  live discussed: Reason? = if game.scene is :talking(answer) { answer } else { none }
 
   // The whole web is too small to read on a phone, so each conversation zooms in on its reason
   // and on the one above it.

@@ -4,7 +4,7 @@ import ./forecast { forecast }
 import ./game
 import ./layout
 import ./portraits { Portrait }
-import ./reasons { Reason, objections }
+import ./reasons { Question, Reason, objections }
 import ./script { conversation }
 import ./town { teller }
 
@@ -18,16 +18,16 @@ pub view Cobweb() {
     for reason in Reason.all {
       if game.mind.status(reason) is some(status) { <Card reason={reason} status={status}/> }
     }
-    for reason in game.loose_ends { <LooseEnd reason={reason}/> }
+    for question in game.loose_ends { <LooseEnd question={question}/> }
   </div>
 }
 
 view Threads() {
-  for reason in game.loose_ends {
-    curve = if reason.answers is some(answered) {
-      layout.thread(reason, answered)
+  for question in game.loose_ends {
+    curve = if question.raised_against is some(tested) {
+      layout.thread(question, tested)
     } else {
-      layout.tether(reason)
+      layout.tether(question)
     }
     <path class="loose" d={curve.path()}/>
   }
@@ -72,14 +72,14 @@ view Card(reason: Reason, status: Status) {
 }
 
 // A question that has occurred to her. It leads to the door of whoever can answer it.
-view LooseEnd(reason: Reason) {
-  live person = teller(reason)
+view LooseEnd(question: Question) {
+  live person = teller(question)
   live is_in = game.played.can_find(@person)
 
   // This is about her next errand. It names the hour, since a conversation's clock is one behind.
   live hint = if @is_in {
-    ahead = forecast(game.played, reason).in_words(game.mind)
-    "Ask {@person.title}: “{conversation(reason).question}” {ahead}"
+    ahead = forecast(game.played, question).in_words(game.mind)
+    "Ask {@person.title}: “{conversation(question).question}” {ahead}"
   } else {
     "{@person.title} would know, but not in the {game.played.hour().name}. {@person.excuse}."
   }
@@ -89,8 +89,8 @@ view LooseEnd(reason: Reason) {
     aria-label={@hint}
     aria-disabled={not @is_in}
     data-tip={@hint}
-    style.left="{left(reason)}%"
-    style.top="{top(reason)}%"
+    style.left="{left(question)}%"
+    style.top="{top(question)}%"
     on.click={if @is_in { game.visit(@person) }}
   >
     <Portrait person={@person}/>

@@ -4,7 +4,7 @@ import ./changes
 import ./forecast { forecast }
 import ./game
 import ./portraits { Portrait }
-import ./reasons { Reason }
+import ./reasons { Question, Reason }
 import ./script { conversation, doorstep }
 import ./town { Person, teller }
 import ./week
@@ -64,48 +64,48 @@ pub view Doorstep(person: Person) {
     <Host person={person}/>
     <p>{doorstep(person)}</p>
     <h3>"There’s time for one question"</h3>
-    for reason in game.played.questions_for(person) { <Question reason={reason}/> }
+    for question in game.played.questions_for(person) { <QuestionButton question={question}/> }
     <button class="ghost back" on.click={game.leave()}>
       <Icon name={icons.arrow_left}/>"Visit someone else"
     </button>
   </section>
 }
 
-view Question(reason: Reason) {
-  live question = conversation(reason).question
+view QuestionButton(question: Question) {
+  live words = conversation(question).question
 
   <button
     class="plain question"
-    aria-label={@question}
-    aria-describedby="aim-{reason.name} forecast-{reason.name}"
-    on.click={game.ask(reason)}
+    aria-label={@words}
+    aria-describedby="aim-{question.name} forecast-{question.name}"
+    on.click={game.ask(question)}
   >
-    <span>"“{@question}”"</span>
-    <small id="aim-{reason.name}">
-      if reason.answers is some(answered) {
-        "Tests “{answered.label}”"
+    <span>"“{@words}”"</span>
+    <small id="aim-{question.name}">
+      if question.raised_against is some(tested) {
+        "Tests “{tested.label}”"
       } else {
-        "May give her a reason to {reason.topic.side.name}"
+        "May give her a reason to {question.topic.side.name}"
       }
     </small>
-    <span class="forecast" id="forecast-{reason.name}">
-      {forecast(game.played, reason).in_words(game.mind)}
+    <span class="forecast" id="forecast-{question.name}">
+      {forecast(game.played, question).in_words(game.mind)}
     </span>
   </button>
 }
 
-pub view Talk(reason: Reason) {
-  live talk = conversation(reason)
-  live before = week.mind_after(game.played.heard().filter(it => it != reason))
+pub view Talk(answer: Reason) {
+  live talk = conversation(answer)
+  live before = week.mind_after(game.played.heard().filter(it => it != answer))
 
   <section class="scene">
-    <Host person={teller(reason)}/>
+    <Host person={teller(answer)}/>
     <p class="asked">"“{@talk.question}”"</p>
     <p>{@talk.scene}</p>
     <p>{@talk.answer}</p>
     <div class="outcome">
       <ul>
-        <li><span class="stamp new">"New"</span>" {reason.label}"</li>
+        <li><span class="stamp new">"New"</span>" {answer.label}"</li>
         for change in changes.between(@before, game.mind) {
           <li>
             <span class="stamp {change.now.name}">{changes.verb(change.now)}</span>

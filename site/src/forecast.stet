@@ -1,7 +1,7 @@
 // Where a question would leave the vane. This goes only by what she has heard, and can't see the
 // town, so it gives away no answer.
 import ./mind { Mind, weight_for }
-import ./reasons { Reason, Side, second_answer }
+import ./reasons { Question, Side, second_answer }
 import ./town { second_to_fear }
 import ./week { Week, mind_after }
 
@@ -23,7 +23,7 @@ spec fn is_shown(reading: Reading, mind: Mind) -> Bool {
 // `otherwise` is there only if she could get either of two answers, and it matters which.
 pub data Forecast { usual: Reading, otherwise: Reading? }
 
-pub fn forecast(played: Week, question: Reason) -> Forecast {
+pub fn forecast(played: Week, question: Question) -> Forecast {
   claim if result.otherwise is some(other) {
     second_answer(question) is not none and other != result.usual
   }
@@ -37,7 +37,7 @@ pub fn forecast(played: Week, question: Reason) -> Forecast {
 
 // Another tab may have changed the week since the forecast was shown. An errand can't be taken
 // back, so none is spent on a promise that no longer holds.
-pub fn ask_as_forecast(edit played: Week, question: Reason, promised: Forecast) -> Bool {
+pub fn ask_as_forecast(edit played: Week, question: Question, promised: Forecast) -> Bool {
   claim result == (old played.can_ask(question) and forecast(old played, question) == promised)
   claim if not result { identical(played, old played) }
 
@@ -91,7 +91,7 @@ table doing(decision: Side) -> Str {
 }
 
 // Two towns that have given the same answers have the same forecasts.
-pub proof fn forecasts_hide_the_town(one: Week, other: Week, question: Reason) {
+pub proof fn forecasts_hide_the_town(one: Week, other: Week, question: Question) {
   require one.heard() == other.heard()
 
   claim forecast(one, question).in_words(one.mind())

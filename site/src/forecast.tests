@@ -1,12 +1,12 @@
 import test_tabs { css, wait }
 import ./playing { ask_about, forecast_at_door, open_after, saved_text, signs }
-import ./reasons { question_of }
+import ./reasons { Reason, question_of }
 import ./sample_weeks {
   asking_for_help, asking_rui, asking_whose_dream, every_town, town_from, week_from, week_of,
 }
 import ./town { Person, Town }
 
-fn said(asked: [Reason], question: Reason, town: Town = [:atlas]) -> Text {
+fn said(asked: [Question], question: Question, town: Town = [:atlas]) -> Text {
   played = week_of(asked, town: town)
   expect played.can_ask(question)
   forecast(played, question).in_words(played.mind())
@@ -57,7 +57,7 @@ test "where both answers would leave the vane in one place, a forecast is the or
 }
 
 // She asks three of the six, and then could ask Rui if he's engaged.
-const three_asked: List<Reason> =
+const three_asked: List<Question> =
   asking_for_help + [:irene_helps, :in_love, :irene_moving, :engaged, :courting, :running_away]
 
 test "after three second answers there can't be a fourth, so a forecast doesn't allow for one" {
@@ -68,7 +68,7 @@ test "after three second answers there can't be a fourth, so a forecast doesn't 
 }
 
 // Asks the question in every town that would have given her the same answers so far.
-fn readings_by_asking(played: Week, question: Reason) -> Set<Reading> {
+fn readings_by_asking(played: Week, question: Question) -> Set<Reading> {
   var found = Set<Reading>()
   heard = played.heard()
   for town in every_town {
@@ -89,7 +89,7 @@ fn expect_exact_forecasts(played: Week) {
 }
 
 test "a forecast has just the readings that asking gives in the towns that she could be in" {
-  (asked, town) = each<(List<Reason>, Town)>(
+  (asked, town) = each<(List<Question>, Town)>(
     (three_asked, [:courting, :tablets, :cottage]),
     (three_asked, [:courting, :tablets, :atlas]),
     (asking_whose_dream[..6], [:atlas]),
@@ -146,7 +146,14 @@ test "once she has asked, the vane shows what the door promised" with test_tabs 
 
 test "a door's forecast counts all that she holds, with the answers that her town gave"
     with test_tabs {
-  (asked, town, stay, go, question, line) = each<(List<Reason>, Reason, Int, Int, Reason, Text)>(
+  (asked, town, stay, go, question, line) = each<(
+    List<Question>,
+    Question,
+    Int,
+    Int,
+    Question,
+    Text,
+  )>(
     (
       [:hands_fine, :boats_need_me, :papa_covers],
       :atlas,
@@ -176,7 +183,7 @@ test "a door gives both outcomes if the answer matters, and the vane then shows 
 
 test "on a phone, every forecast is whole and under its hint, and looking at them is free"
     with test_tabs {
-  (asked, left, stay, questions) = each<(List<Reason>, Int, Int, Int)>(
+  (asked, left, stay, questions) = each<(List<Question>, Int, Int, Int)>(
     ([], 14, 3, 5),
     ([:hands_fine, :tremor, :boats_need_me], 11, 4, 6),  // The doctor's is of the longest kind.
   )

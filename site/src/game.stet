@@ -4,14 +4,14 @@ import storage
 import ./forecast { ask_as_forecast, forecast }
 import ./mind { Mind }
 import ./pointing
-import ./reasons { Reason }
+import ./reasons { Question, Reason }
 import ./town { Person, draw, lots }
 import ./week { Beginning, Week }
 
 pub type Scene =
   | street
   | doorstep(Person)
-  | talking(Reason)
+  | talking(answer: Reason)
   | replay(heard: List<Reason>)
   | year_later(whole: Mind)
 
@@ -36,7 +36,7 @@ live heard: List<Reason> = if @scene is :replay(so_far) { so_far } else { @playe
 pub live mind = week.mind_after(@heard)
 pub live loose_ends = @played.loose_ends()
 pub live newest: Reason? = @heard.last()
-pub live lit: Reason? = if @scene is :talking(reason) { reason } else { pointing.chosen }
+pub live lit: Reason? = if @scene is :talking(answer) { answer } else { pointing.chosen }
 
 // The clock doesn't move on until she has left the conversation.
 pub live errand = @played.asked.size - if @scene is :talking(_) { 1 } else { 0 }
@@ -53,7 +53,7 @@ pub fn visit(person: Person) { show(:doorstep(person)) }
 
 pub fn leave() { show(:street) }
 
-pub fn ask(question: Reason) {
+pub fn ask(question: Question) {
   promised = forecast(@played, question)
   if @saved.change(it => ask_as_forecast(edit it, question, promised))
       and @played.heard().last() is some(answer) {

@@ -8,10 +8,10 @@ with test_tabs
 
 test "a whole week, played by hand, ends in a letter made of what stands" {
   tab = open_after([])
-  for reason in leaving {
+  for question in leaving {
     expect tab.count(css(".letter")) == 0
-    ask_about(tab, reason)
-    tab.click(if reason == :always_wanted { "Go home and write" } else { "Walk on" })
+    ask_about(tab, question)
+    tab.click(if question == :always_wanted { "Go home and write" } else { "Walk on" })
   }
 
   standing: List<Reason> = [

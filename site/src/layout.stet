@@ -20,11 +20,12 @@ fn Point.moved(self, across: F64, down: F64) -> Point { Point(@x + across, @y + 
 // The foot of the weathervane, from which the whole web hangs.
 const hub = Point(width / 2.0, 0.0)
 
-// A reason hangs one row below the one that it answers, but the circle of gossip makes a triangle.
-// Both answers to a question hang where its face did, since she never holds the two together.
+// A reason hangs one row below the one that it's raised against, but the circle of gossip makes a
+// triangle. Both answers to a question hang where its face did, since she never holds the two
+// together.
 pub fn row(reason: Reason) -> Int {
-  answered = question_of(reason).answers else return 0
-  if reason == :irene_muddled { row(answered) } else { row(answered) + 1 }
+  above = question_of(reason).raised_against else return 0
+  if reason == :irene_muddled { row(above) } else { row(above) + 1 }
 }
 
 table column(reason: Reason) -> F64 {

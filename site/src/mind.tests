@@ -70,9 +70,9 @@ test "the closing objects to the wage as it does to the work, until it's all sig
     "The minister will keep it open",
   ]
 
-  for reason in [Reason.minister_gone, :signed] {
+  for question in [Reason.minister_gone, :signed] {
     tab.click("Walk on")
-    ask_about(tab, reason)
+    ask_about(tab, question)
   }
 
   expect tab.is_visible("The observatory is closing: defeated")

@@ -6,14 +6,14 @@
 import json
 import test_tabs { BoundingBox, BrowserTab, css, open_tab }
 import ./argument { Status }
-import ./reasons { Reason }
+import ./reasons { Question }
 import ./sample_weeks { week_of }
 import ./script { conversation }
 import ./town { Town, teller }
 import ./week { Beginning }
 
 // Opens the page with these questions already asked.
-pub fn open_after(asked: [Reason], town: Town = []) -> BrowserTab {
+pub fn open_after(asked: [Question], town: Town = []) -> BrowserTab {
   open_with_save(save_of(asked, town: town))
 }
 
@@ -29,10 +29,12 @@ pub fn open_with_save(text: Text?) -> BrowserTab {
   tab
 }
 
-pub fn save_of(asked: [Reason], town: Town = []) -> Text { json.encode(week_of(asked, town: town)) }
+pub fn save_of(asked: [Question], town: Town = []) -> Text {
+  json.encode(week_of(asked, town: town))
+}
 
 // A save from before there were towns. Its questions needn't be ones that she could have asked.
-pub fn older_save_of(asked: List<Reason>) -> Text { "\{\"asked\":{json.encode(asked)}}" }
+pub fn older_save_of(asked: List<Question>) -> Text { "\{\"asked\":{json.encode(asked)}}" }
 
 // Saves as another tab would, in the moment before this one hears of it.
 pub fn save_behind_its_back(tab: BrowserTab, text: Str) {
@@ -42,19 +44,19 @@ pub fn save_behind_its_back(tab: BrowserTab, text: Str) {
 pub fn saved_text(tab: BrowserTab) -> Text? { tab.stored(:local, "week") }
 
 // The town in the save, as its JSON has it.
-pub fn saved_town(tab: BrowserTab) -> List<Reason> {
+pub fn saved_town(tab: BrowserTab) -> List<Question> {
   text = saved_text(tab) else panic("nothing is saved")
-  json.parse(text).at("town").decode<List<Reason>>()
+  json.parse(text).at("town").decode<List<Question>>()
 }
 
 // Visits whoever can answer this question, asks it, and stays to hear the answer.
-pub fn ask_about(tab: BrowserTab, question: Reason) {
+pub fn ask_about(tab: BrowserTab, question: Question) {
   tab.click("Visit {teller(question).title}")
   tab.click(conversation(question).question)
 }
 
 // Asks each of these questions, and walks on.
-pub fn run_errands(tab: BrowserTab, questions: [Reason]) {
+pub fn run_errands(tab: BrowserTab, questions: [Question]) {
   for question in questions {
     ask_about(tab, question)
     tab.click("Walk on")
@@ -98,7 +100,7 @@ pub fn expect_copy_is_whole(tab: BrowserTab) {
 }
 
 // Goes to the door, reads the forecast inside this question's button, and comes away.
-pub fn forecast_at_door(tab: BrowserTab, question: Reason) -> Text {
+pub fn forecast_at_door(tab: BrowserTab, question: Question) -> Text {
   tab.click("Visit {teller(question).title}")
   lines = tab.texts(css(".question[aria-label='{conversation(question).question}'] .forecast"))
   tab.click("Visit someone else")

@@ -1,9 +1,9 @@
-test "each topic has one motive, and every other reason answers an earlier one of its topic" {
+test "each topic has one motive, and every other reason is raised against an earlier one of its topic" {
   expect Reason.all.filter(it => it.is_motive()) == Topic.all.map(topic => topic.motive)
   expect Topic.all.all(topic => topic.motive.topic == topic)
   for reason in Reason.all {
-    answered = reason.answers else continue
-    expect answered.topic == reason.topic and Int(answered) < Int(reason)
+    earlier = reason.raised_against else continue
+    expect earlier.topic == reason.topic and Int(earlier) < Int(reason)
   }
 }
 

@@ -13,7 +13,7 @@ test "a week is saved with its questions and its town" (picks: [u8; 14], town_pi
   expect json.try_decode<Week>(json.encode(played)) == played
 }
 
-test "a saved week is refused if it repeats a reason, or answers one that isn't held" {
+test "a saved week is refused if it repeats a question, or tests a reason that isn't held" {
   expect json.try_decode<Week>(`{"asked":["hands_fine","tremor"]}`) is not none
   expect json.try_decode<Week>(`{"asked":["hands_fine","hands_fine"]}`) is none
   expect json.try_decode<Week>(`{"asked":["tremor"]}`) is none

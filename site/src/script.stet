@@ -18,8 +18,9 @@ pub table doorstep(person: Person) -> Str {
   :mama   => "The path climbs through gorse to the cemetery. Mama has been here since February, and is still the best listener in town."
 }
 
-pub fn conversation(reason: Reason) -> Conversation {
-  match reason {
+// The conversation in which she gets this answer. Both answers to a question begin with its words.
+pub fn conversation(answer: Reason) -> Conversation {
+  match answer {
     :in_love => Conversation(
       "Would you notice if I went?",
       "Rui studies the river for so long that she thinks he hasn’t heard.",

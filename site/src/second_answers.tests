@@ -1,7 +1,7 @@
 // What a second answer changes once she has heard it, and that nothing gives it away before.
 import test_tabs { BrowserTab, css }
 import ./playing { ask_about, cards, changes_told, open_after, signs }
-import ./reasons { Reason, second_answer }
+import ./reasons { Question, Reason, second_answer }
 import ./sample_weeks {
   asking_for_help, asking_rui, asking_whose_dream, going_rightly, going_wrongly, week_of,
 }
@@ -113,7 +113,7 @@ fn sight(tab: BrowserTab) -> List<Text?> {
 }
 
 // What shows in the street, and then at the door of whoever can answer the last of these questions.
-fn sights_before(asked: [Reason], town: Town) -> List<Text?> {
+fn sights_before(asked: [Question], town: Town) -> List<Text?> {
   tab = open_after(asked[..asked.size - 1], town: town)
   tab.set_reduced_motion(true)
   street = sight(tab)
@@ -126,7 +126,7 @@ fn sights_before(asked: [Reason], town: Town) -> List<Text?> {
 test "until she asks one of the six, the page is the same whichever answer she would get"
     with test_tabs {
   set_time_limit(120s)
-  (asked, other) = each<(List<Reason>, Reason)>(
+  (asked, other) = each<(List<Question>, Question)>(
     (asking_rui, :atlas),
     (going_wrongly[..13], :signed),
     (asking_for_help[..4], :cottage),

@@ -1,5 +1,5 @@
 // Whom Marta can visit, when they're to be found, what each of them knows, and how towns differ.
-import ./reasons { Reason, question_of, second_answer }
+import ./reasons { Question, Reason, question_of, second_answer, second_answers }
 
 pub table Day | title: Str {
   monday      | "Monday"
@@ -23,6 +23,7 @@ pub table Person | title: Str     | role: Str                 | away: Hour? | ex
 
 pub fn Person.is_in(self, hour: Hour) -> Bool { @away != hour }
 
+// Who tells her a reason. Both answers to a question come from the one whom she asks.
 pub table teller(reason: Reason) -> Person {
   :papa_needs_me or :hands_fine or :papa_covers or :only_polished => :papa
   :courting or :house_sold                                   => :papa
@@ -39,21 +40,25 @@ pub table teller(reason: Reason) -> Person {
   :see_the_world or :always_wanted                           => :mama
 }
 
-const uncertain: List<Reason> = [:nobody_else, :courting, :tablets, :cottage, :signed, :atlas]
+// The questions whose answer depends on the town.
+const uncertain: List<Question> = second_answers.map(question_of)
+
+const most_second_answers = 3
 
 // A town is given by the questions that get their second answer there. They're kept in one order,
 // so that a town can't be written in two ways.
-pub type Town = List<Reason> where it.size <= 3 and it == uncertain.filter(one => it.has(one))
+pub type Town = List<Question>
+  where it.size <= most_second_answers and it == uncertain.filter(one => it.has(one))
 
-pub fn answer_in(town: Town, question: Reason) -> Reason {
+pub fn answer_in(town: Town, question: Question) -> Reason {
   claim question_of(result) == question_of(question)
   claim (result != question) == town.has(question)
 
   if town.has(question) and second_answer(question) is some(second) { second } else { question }
 }
 
-// A question's second answer, unless she has already heard the three that a town has room for.
-pub fn second_to_fear(question: Reason, heard: [Reason]) -> Reason? {
+// A question's second answer, unless she has already heard as many as a town has room for.
+pub fn second_to_fear(question: Question, heard: [Reason]) -> Reason? {
   claim if result is some(second) { second_answer(question) == second }
 
   // It misses no answer that's still to come, in any town that could have told her these.
@@ -65,15 +70,15 @@ pub fn second_to_fear(question: Reason, heard: [Reason]) -> Reason? {
     }
   }
 
-  confirmed = uncertain.count(it => second_answer(it) is some(second) and heard.has(second))
-  if confirmed < 3 { second_answer(question) } else { none }
+  confirmed = second_answers.count(it => heard.has(it))
+  if confirmed < most_second_answers { second_answer(question) } else { none }
 }
 
 // The towns that can be drawn, which are all those that have a second answer.
 const towns: List<Town> = list_towns()
 
 fn list_towns() -> List<Town> {
-  var choices: List<List<Reason>> = [[]]
+  var choices: List<List<Question>> = [[]]
   for question in uncertain { choices += choices.map(it => it + [question]) }
 
   choices.filter(it => not it.is_empty()).filter_map(it => Town.of(it))

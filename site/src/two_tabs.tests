@@ -4,7 +4,7 @@ import test_tabs { css, open_tab, wait }
 import ./playing {
   ask_about, forecast_at_door, open_after, save_behind_its_back, save_of, saved_text, signs,
 }
-import ./reasons { Reason }
+import ./reasons { Question }
 import ./sample_weeks { leaving }
 
 with test_tabs
@@ -17,7 +17,7 @@ test "two tabs share one week, and can't both spend the same hour" {
 }
 
 test "a tab that's behind can't repeat a question, wake Papa or add a fifteenth errand" {
-  others: List<List<Reason>> = [[:hands_fine], [:good_wage], leaving]
+  others: List<List<Question>> = [[:hands_fine], [:good_wage], leaving]
   elsewhere = save_of(others[each(0..3)])
   tab = open_tab("/")
   tab.click("Visit Papa")

@@ -1,12 +1,12 @@
 import test_tabs { BrowserTab, css, open_tab, wait }
 import ./playing { ask_about, open_after, signs }
-import ./reasons { Reason }
+import ./reasons { Question, Reason }
 
 with test_tabs
 
 // The vane moves a little at each frame, so its motion needs more of them than `open_after` gives.
 // Twenty are enough to tell whether it's moving at all.
-fn open_in_motion(asked: [Reason], frames_a_second: Int = 60) -> BrowserTab {
+fn open_in_motion(asked: [Question], frames_a_second: Int = 60) -> BrowserTab {
   tab = open_after(asked)
   tab.set_frame_rate(frames_a_second)
   tab

@@ -2,7 +2,7 @@
 import json { Json }
 import ./fairness { is_all_in_doubt, is_unresolved }
 import ./mind { Mind }
-import ./reasons { Reason, objections, question_of }
+import ./reasons { Question, Reason, objections, question_of }
 import ./town { Day, Hour, Person, Town, answer_in, draw, second_to_fear, teller }
 
 pub const errands_a_day = 3
@@ -18,7 +18,7 @@ pub fn hour_of(errand: Int) -> Hour { Hour.all[errand % errands_a_day] }
 
 // The town is private, so the page can learn of it only through the answers that she has heard. An
 // older save has none, and so gets the town with no second answers.
-pub type Week { pub readonly asked: List<Reason>, town: Town = [] }
+pub type Week { pub readonly asked: List<Question>, town: Town = [] }
   claim @asked.size <= errands
   claim every at, question in @asked { is_open(question, @asked[..at], @town) }
   // allow(slow-guard): a week has only fourteen questions.
@@ -33,7 +33,7 @@ pub fn Week.new(town: Town) -> Week {
 }
 
 // She begins with two reasons, and forgets no answer that she's given.
-fn is_held(reason: Reason, asked: [Reason], town: Town) -> Bool {
+fn is_held(reason: Reason, asked: [Question], town: Town) -> Bool {
   claim result
     == (reason == :papa_needs_me
       or reason == :real_work
@@ -43,19 +43,19 @@ fn is_held(reason: Reason, asked: [Reason], town: Town) -> Bool {
 }
 
 // A question is new to her, and is about a motive or else tests a reason that she holds.
-fn is_open(question: Reason, asked: [Reason], town: Town) -> Bool {
+fn is_open(question: Question, asked: [Question], town: Town) -> Bool {
   claim result
     == (question.is_question()
       and question != :papa_needs_me
       and question != :real_work
       and not asked.has(question)
-      and if question.answers is some(it) { is_held(it, asked, town) })
+      and if question.raised_against is some(it) { is_held(it, asked, town) })
 
   if not question.is_question() or first_reasons.has(question) or asked.has(question) {
     return false
   }
 
-  tested = question.answers else return true
+  tested = question.raised_against else return true
   is_held(tested, asked, town)
 }
 
@@ -96,56 +96,56 @@ pub fn mind_after(heard: [Reason]) -> Mind {
   Mind(first_reasons + heard)
 }
 
-pub fn Week.can_ask(self, reason: Reason) -> Bool {
+pub fn Week.can_ask(self, question: Question) -> Bool {
   // She can ask whoever is in, and goes after someone who's out only when that's all that's left.
-  spec is_anyone_in = any it: Reason { is_open(it, @asked, @town) and teller(it).away != @hour() }
+  spec is_anyone_in = any it: Question { is_open(it, @asked, @town) and teller(it).away != @hour() }
   claim result
     == (@asked.size < 14
-      and is_open(reason, @asked, @town)
-      and (teller(reason).away != @hour() or not is_anyone_in))
+      and is_open(question, @asked, @town)
+      and (teller(question).away != @hour() or not is_anyone_in))
 
-  not @is_over() and is_open(reason, @asked, @town) and @can_find(teller(reason))
+  not @is_over() and is_open(question, @asked, @town) and @can_find(teller(question))
 }
 
 pub fn Week.can_find(self, person: Person) -> Bool { is_to_be_found(person, @asked, @town) }
 
 // If nobody who's in has anything to tell her, she goes looking for the others. Without that, a
 // few weeks would reach an hour with nothing to ask, and could never end.
-fn is_to_be_found(person: Person, asked: [Reason], town: Town) -> Bool {
+fn is_to_be_found(person: Person, asked: [Question], town: Town) -> Bool {
   hour = hour_of(asked.size)
   person.is_in(hour)
     or not Reason.all.any(it => is_open(it, asked, town) and teller(it).is_in(hour))
 }
 
-pub fn Week.questions_for(self, person: Person) -> List<Reason> {
+pub fn Week.questions_for(self, person: Person) -> List<Question> {
   // The doors are made from this, so a question that it left out could never be asked.
-  claim every it: Reason { result.has(it) == (teller(it) == person and @can_ask(it)) }
+  claim every it: Question { result.has(it) == (teller(it) == person and @can_ask(it)) }
 
   Reason.all.filter(it => teller(it) == person and @can_ask(it))
 }
 
 // The questions that have occurred to her, whether or not anyone is in to answer them.
-pub fn Week.loose_ends(self) -> List<Reason> {
-  claim every it: Reason {
+pub fn Week.loose_ends(self) -> List<Question> {
+  claim every it: Question {
     result.has(it) == (@asked.size < 14 and is_open(it, @asked, @town))
   }
 
   Reason.all.filter(it => not @is_over() and is_open(it, @asked, @town))
 }
 
-pub fn Week.ask(edit self, reason: Reason) -> Bool {
-  claim result == old @can_ask(reason)
-  claim if result { @asked == old @asked + [reason] } else { identical(self, old self) }
+pub fn Week.ask(edit self, question: Question) -> Bool {
+  claim result == old @can_ask(question)
+  claim if result { @asked == old @asked + [question] } else { identical(self, old self) }
   claim @town == old @town
 
   // She hears the usual answer, or else the one that she had to fear.
   claim if result {
-    @heard() == old @heard() + [reason]
-      or (second_to_fear(reason, old @heard()) is some(it) and @heard() == old @heard() + [it])
+    @heard() == old @heard() + [question]
+      or (second_to_fear(question, old @heard()) is some(it) and @heard() == old @heard() + [it])
   }
 
-  if not @can_ask(reason) { return false }
-  @asked.push(reason)
+  if not @can_ask(question) { return false }
+  @asked.push(question)
   true
 }
 
@@ -183,7 +183,7 @@ spec fn could_be_told(reason: Reason, town: Town) -> Bool {
 }
 
 // Two questions follow from usual answers, which a town may lack.
-spec fn could_be_asked(question: Reason, town: Town) -> Bool {
+spec fn could_be_asked(question: Question, town: Town) -> Bool {
   match question {
     :papa_needs_me | :real_work => false
     :tablets_dear => not town.has(:tablets)
@@ -193,12 +193,12 @@ spec fn could_be_asked(question: Reason, town: Town) -> Bool {
 }
 
 // Each question comes after the one that it follows from, so one pass finds them all.
-fn every_question(town: Town) -> List<Reason> {
-  claim every it: Reason { result.has(it) == could_be_asked(it, town) }
+fn every_question(town: Town) -> List<Question> {
+  claim every it: Question { result.has(it) == could_be_asked(it, town) }
 
-  var asked = List<Reason>()
+  var asked = List<Question>()
   for at, question in Reason.all {
-    invariant every it: Reason { asked.has(it) == (Int(it) < at and could_be_asked(it, town)) }
+    invariant every it: Question { asked.has(it) == (Int(it) < at and could_be_asked(it, town)) }
 
     if is_open(question, asked, town) { asked.push(question) }
   }
@@ -233,14 +233,14 @@ pub proof fn unheard_answers_stay_hidden(one: Week, other: Week) {
 
   claim one.asked == other.asked
   claim identical(one.mind(), other.mind())
-  claim every it: Reason { one.can_ask(it) == other.can_ask(it) }
+  claim every it: Question { one.can_ask(it) == other.can_ask(it) }
   claim every it: Person { one.can_find(it) == other.can_find(it) }
   claim every it: Person { one.questions_for(it) == other.questions_for(it) }
   claim one.loose_ends() == other.loose_ends()
 
   // They agree on the only thing that the town decides, which is what questions are open.
   prove one.asked == other.asked
-  prove every it: Reason {
+  prove every it: Question {
     is_open(it, one.asked, one.town) == is_open(it, other.asked, other.town)
   }
 
@@ -260,7 +260,7 @@ pub proof fn unheard_answers_stay_hidden(one: Week, other: Week) {
 
 // She's never left with nothing to ask, so every week reaches its letter.
 pub proof fn never_stuck(week: Week) {
-  claim week.is_over() or any reason: Reason { week.can_ask(reason) }
+  claim week.is_over() or any question: Question { week.can_ask(question) }
 
   // There are more questions than a week has time for, even without the two that may never open.
   unasked = always_reachable.first_where(it => not week.asked.has(it)) else {
@@ -271,22 +271,22 @@ pub proof fn never_stuck(week: Week) {
   leads_to_a_question(unasked, week.asked, week.town)
 }
 
-const always_reachable: List<Reason> = Reason.all.filter(it => is_always_reachable(it))
+const always_reachable: List<Question> = Reason.all.filter(it => is_always_reachable(it))
 
-fn is_always_reachable(reason: Reason) -> Bool {
-  reason.is_question()
-    and not first_reasons.has(reason)
-    and reason is not :tablets_dear | :married_men
+fn is_always_reachable(question: Question) -> Bool {
+  question.is_question()
+    and not first_reasons.has(question)
+    and question is not :tablets_dear | :married_men
 }
 
 // Going up the web from a question that she hasn't asked, one comes to one that's open.
-proof fn leads_to_a_question(unasked: Reason, asked: [Reason], town: Town) {
+proof fn leads_to_a_question(unasked: Question, asked: [Question], town: Town) {
   require is_always_reachable(unasked) and not asked.has(unasked)
   decreases Int(unasked)
 
-  claim any question: Reason { is_open(question, asked, town) }
+  claim any question: Question { is_open(question, asked, town) }
 
-  if unasked.answers is some(above) and not is_held(above, asked, town) {
+  if unasked.raised_against is some(above) and not is_held(above, asked, town) {
     leads_to_a_question(above, asked, town)
   }
 }

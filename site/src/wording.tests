@@ -68,8 +68,8 @@ test "a sentence that refers back comes right after the one that it means, whate
     (:barograph, :only_polished), (:see_the_world, :always_wanted),
   ]
   for (meant, referring) in pairs {
-    // She can't have asked about a reason without holding the one that it answers.
-    between = referring.answers else panic("a motive refers to nothing")
+    // She can't have asked about a reason without holding the one that it's raised against.
+    between = referring.raised_against else panic("a motive refers to nothing")
     held = others + [meant, between, referring]
 
     // Nor does she ever hold both answers to a question.
