@@ -1,7 +1,6 @@
 // The five days, with a mark for each errand.
 import ./game
-import ./town { Day }
-import ./week { day_of, errands, hour_of }
+import ./timetable { Day, day_of, errands, hour_of }
 
 pub view Calendar() {
   live left = errands - game.played.asked.size

@@ -3,11 +3,11 @@ import icons { Icon }
 import ./changes
 import ./forecast { forecast }
 import ./game
+import ./mind { mind_after }
 import ./portraits { Portrait }
 import ./reasons { Question, Reason }
 import ./script { conversation, doorstep }
 import ./town { Person, teller }
-import ./week
 
 pub view Street() {
   <section class="scene">
@@ -96,7 +96,7 @@ view QuestionButton(question: Question) {
 
 pub view Talk(answer: Reason) {
   live talk = conversation(answer)
-  live before = week.mind_after(game.played.heard().filter(it => it != answer))
+  live before = mind_after(game.played.heard().filter(it => it != answer))
 
   <section class="scene">
     <Host person={teller(answer)}/>

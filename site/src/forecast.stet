@@ -1,9 +1,9 @@
 // Where a question would leave the vane. This goes only by what she has heard, and can't see the
 // town, so it gives away no answer.
-import ./mind { Mind, weight_for }
+import ./mind { Mind, mind_after, weight_for }
 import ./reasons { Question, Side, second_answer }
 import ./town { second_to_fear }
-import ./week { Week, mind_after }
+import ./week { Week }
 
 // What the vane shows, and what she would decide from that.
 pub data Reading { stay: Int, go: Int, decision: Side }

@@ -2,7 +2,7 @@
 import random
 import storage
 import ./forecast { ask_as_forecast, forecast }
-import ./mind { Mind }
+import ./mind { Mind, mind_after }
 import ./pointing
 import ./reasons { Question, Reason }
 import ./town { Person, draw, lots }
@@ -33,7 +33,7 @@ pub live is_save_unreadable = @saved.is_unreadable
 // During a replay, the web and the vane show only what has been heard again so far.
 live heard: List<Reason> = if @scene is :replay(so_far) { so_far } else { @played.heard() }
 
-pub live mind = week.mind_after(@heard)
+pub live mind = mind_after(@heard)
 pub live loose_ends = @played.loose_ends()
 pub live newest: Reason? = @heard.last()
 pub live lit: Reason? = if @scene is :talking(answer) { answer } else { pointing.chosen }

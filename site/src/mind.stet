@@ -19,6 +19,22 @@ pub fn Mind.new(held: [Reason]) -> Mind {
   Mind { verdict: judge(held, objections) }
 }
 
+pub const first_reasons: List<Reason> = [:papa_needs_me, :real_work]
+
+// What she thinks, from the two reasons that she begins with and these answers.
+pub fn mind_after(heard: [Reason]) -> Mind {
+  claim every reason: Reason {
+    result.verdict.has(reason)
+      == (reason == :papa_needs_me or reason == :real_work or heard.has(reason))
+  }
+
+  claim every circle: List<Reason> {
+    if is_unresolved(circle, result.verdict, objections) { is_all_in_doubt(circle, result.verdict) }
+  }
+
+  Mind(first_reasons + heard)
+}
+
 // This is none for a reason that she hasn't heard.
 pub fn Mind.status(self, reason: Reason) -> Status? { @verdict.get(reason) }
 

@@ -1,8 +1,9 @@
 // After the letter, the same conversations can be heard again in a shuffled order.
 import icons { Icon }
 import ./game
+import ./mind { mind_after }
 import ./reasons { Reason }
-import ./week { errands, mind_after }
+import ./timetable { errands }
 
 pub view Replay(heard: [Reason]) {
   <section class="scene">

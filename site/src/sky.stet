@@ -1,11 +1,11 @@
 // The view from Marta's roof, with the town to the left and the sea to the right. The drawing runs
 // far past its viewBox, so that a wider window sees more of it.
 import ./game
+import ./timetable { errands, hour_of }
 import ./vane { Vane }
-import ./week
 
 pub view Sky() {
-  <div class="sky {week.hour_of(game.errand).name}" class.night={game.errand == week.errands}>
+  <div class="sky {hour_of(game.errand).name}" class.night={game.errand == errands}>
     <svg
       viewBox="-300 0 600 330"
       preserveAspectRatio="xMidYMax meet"

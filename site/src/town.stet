@@ -1,15 +1,6 @@
 // Whom Marta can visit, when they're to be found, what each of them knows, and how towns differ.
 import ./reasons { Question, Reason, question_of, second_answer, second_answers }
-
-pub table Day | title: Str {
-  monday      | "Monday"
-  tuesday     | "Tuesday"
-  wednesday   | "Wednesday"
-  thursday    | "Thursday"
-  friday      | "Friday"
-}
-
-pub type Hour = morning | afternoon | evening
+import ./timetable { Hour }
 
 pub table Person | title: Str     | role: Str                 | away: Hour? | excuse: Str {
   papa           | "Papa"         | "her father"              | :afternoon  | "Asleep in his chair"

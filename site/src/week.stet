@@ -1,20 +1,9 @@
 // Marta's five days: what she has asked so far, and what she can ask next.
 import json { Json }
-import ./fairness { is_all_in_doubt, is_unresolved }
-import ./mind { Mind }
-import ./reasons { Question, Reason, objections, question_of }
-import ./town { Day, Hour, Person, Town, answer_in, draw, second_to_fear, teller }
-
-pub const errands_a_day = 3
-
-// Friday evening is kept for the letter.
-pub const errands = 5 * errands_a_day - 1
-
-pub const first_reasons: List<Reason> = [:papa_needs_me, :real_work]
-
-pub fn day_of(errand: Int) -> Day { Day.all[errand / errands_a_day] }
-
-pub fn hour_of(errand: Int) -> Hour { Hour.all[errand % errands_a_day] }
+import ./mind { Mind, first_reasons, mind_after }
+import ./reasons { Question, Reason, question_of }
+import ./timetable { Hour, errands, hour_of }
+import ./town { Person, Town, answer_in, draw, second_to_fear, teller }
 
 // The town is private, so the page can learn of it only through the answers that she has heard. An
 // older save has none, and so gets the town with no second answers.
@@ -59,8 +48,6 @@ fn is_open(question: Question, asked: [Question], town: Town) -> Bool {
   is_held(tested, asked, town)
 }
 
-pub fn Week.day(self) -> Day { day_of(@asked.size) }
-
 pub fn Week.hour(self) -> Hour { hour_of(@asked.size) }
 
 pub fn Week.is_over(self) -> Bool {
@@ -81,19 +68,6 @@ pub fn Week.mind(self) -> Mind {
   claim every reason: Reason { result.verdict.has(reason) == is_held(reason, @asked, @town) }
 
   mind_after(@heard())
-}
-
-pub fn mind_after(heard: [Reason]) -> Mind {
-  claim every reason: Reason {
-    result.verdict.has(reason)
-      == (reason == :papa_needs_me or reason == :real_work or heard.has(reason))
-  }
-
-  claim every circle: List<Reason> {
-    if is_unresolved(circle, result.verdict, objections) { is_all_in_doubt(circle, result.verdict) }
-  }
-
-  Mind(first_reasons + heard)
 }
 
 pub fn Week.can_ask(self, question: Question) -> Bool {

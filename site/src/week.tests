@@ -1,10 +1,11 @@
 import ./argument { Status }
 import ./reasons { Topic }
 import ./sample_weeks { every_town, leaving, town_from, week_from, week_of }
+import ./timetable { day_of }
 
 test "the week begins on Monday morning, evenly balanced" {
   start = Week([])
-  expect (start.day(), start.hour(), start.mind().lean()) == (:monday, :morning, 0)
+  expect (day_of(start.asked.size), start.hour(), start.mind().lean()) == (:monday, :morning, 0)
 }
 
 test "she can't ask twice, ask someone who's out, or ask what hasn't occurred to her" {
@@ -22,7 +23,7 @@ test "every week reaches Friday evening, and then the questions stop" (
   town_pick: u8,
 ) {
   played = week_from(picks, town: town_from(town_pick))
-  expect played.is_over() and (played.day(), played.hour()) == (:friday, :evening)
+  expect played.is_over() and (day_of(played.asked.size), played.hour()) == (:friday, :evening)
   expect played.loose_ends().is_empty() and not Reason.all.any(it => played.can_ask(it))
 }
 

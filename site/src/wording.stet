@@ -1,8 +1,8 @@
 // The words of Marta's letter.
 import ./letter { Letter, same_reasons_same_letter, write }
-import ./mind { Mind }
+import ./mind { Mind, first_reasons }
 import ./reasons { Reason }
-import ./week { Week, first_reasons }
+import ./week { Week }
 
 pub const dateline = "Porto Manso, Friday night"
 pub const greeting = "Dear Dr. Halloran,"
