@@ -45,6 +45,9 @@ pub live errand = @played.asked.size - if @scene is :talking(_) { 1 } else { 0 }
 // be read is left until she asks something, and until then the page goes on saying that it's lost.
 pub fn keep_town() {
   if @saved.found is none and not @saved.is_unreadable {
+    // `change` saves its result even if that's no different. It starts from the newest save, or
+    // from the default if there's none, so unlike `set` it keeps a week that another tab has just
+    // saved.
     @saved.change(_ => {})
   }
 }

@@ -5,6 +5,9 @@ import ./reasons { Question, Reason, question_of }
 import ./timetable { Hour, errands, hour_of }
 import ./town { Person, Town, answer_in, draw, second_to_fear, teller }
 
+// These are parts of this module, and not modules, because they have to see a week's town.
+part begin_again, hindsight, week_proofs
+
 // The town is private, so the page can learn of it only through the answers that she has heard. An
 // older save has none, and so gets the town with no second answers.
 pub type Week { pub readonly asked: List<Question>, town: Town = [] }
@@ -121,146 +124,4 @@ pub fn Week.ask(edit self, question: Question) -> Bool {
   if not @can_ask(question) { return false }
   @asked.push(question)
   true
-}
-
-// What she would think if she'd had time for every question. It's none until her errands are over.
-pub fn Week.hindsight(self) -> Mind? {
-  claim (result is not none) == (@asked.size == 14)
-  claim if result is some(whole) {
-    every reason: Reason { whole.holds(reason) == could_be_told(reason, @town) }
-  }
-
-  // It takes back nothing that she heard.
-  claim if result is some(whole) {
-    every reason in @heard() { whole.holds(reason) }
-  }
-
-  if not @is_over() { return none }
-  mind_after(every_answer(@town))
-}
-
-fn every_answer(town: Town) -> List<Reason> {
-  claim every it: Reason {
-    result.has(it)
-      == (could_be_asked(question_of(it), town) and answer_in(town, question_of(it)) == it)
-  }
-
-  every_question(town).map(it => answer_in(town, it))
-}
-
-// She could hold her first two reasons, and the town's answer to any question that could be asked.
-spec fn could_be_told(reason: Reason, town: Town) -> Bool {
-  reason == :papa_needs_me
-    or reason == :real_work
-    or (could_be_asked(question_of(reason), town)
-      and answer_in(town, question_of(reason)) == reason)
-}
-
-// Two questions follow from usual answers, which a town may lack.
-spec fn could_be_asked(question: Question, town: Town) -> Bool {
-  match question {
-    :papa_needs_me | :real_work => false
-    :tablets_dear => not town.has(:tablets)
-    :married_men => not town.has(:cottage)
-    else => question.is_question()
-  }
-}
-
-// Each question comes after the one that it follows from, so one pass finds them all.
-fn every_question(town: Town) -> List<Question> {
-  claim every it: Question { result.has(it) == could_be_asked(it, town) }
-
-  var asked = List<Question>()
-  for at, question in Reason.all {
-    invariant every it: Question { asked.has(it) == (Int(it) < at and could_be_asked(it, town)) }
-
-    if is_open(question, asked, town) { asked.push(question) }
-  }
-
-  asked
-}
-
-pub type Beginning = new_town | same_town
-
-pub fn Week.begin_again(edit self, beginning: Beginning, lot: Size) {
-  claim @asked.is_empty()
-  claim (@town == old @town) == (beginning == :same_town)
-  claim if beginning == :new_town { 1 <= @town.size <= 3 }
-
-  self = Week(if beginning == :same_town { @town } else { draw(lot, last: @town) })
-}
-
-// A question gets its town's answer whenever it's asked, so she never holds both of its answers.
-pub proof fn one_town_one_answer(one: Week, other: Week) {
-  require one.town == other.town
-
-  claim every first in one.heard() {
-    every second in other.heard() {
-      if question_of(first) == question_of(second) { first == second }
-    }
-  }
-}
-
-// Two towns that have given the same answers can't be told apart by anything but hindsight.
-pub proof fn unheard_answers_stay_hidden(one: Week, other: Week) {
-  require one.heard() == other.heard()
-
-  claim one.asked == other.asked
-  claim identical(one.mind(), other.mind())
-  claim every it: Question { one.can_ask(it) == other.can_ask(it) }
-  claim every it: Person { one.can_find(it) == other.can_find(it) }
-  claim every it: Person { one.questions_for(it) == other.questions_for(it) }
-  claim one.loose_ends() == other.loose_ends()
-
-  // They agree on the only thing that the town decides, which is what questions are open.
-  prove one.asked == other.asked
-  prove every it: Question {
-    is_open(it, one.asked, one.town) == is_open(it, other.asked, other.town)
-  }
-
-  filter_same(
-    Reason.all,
-    it => not one.is_over() and is_open(it, one.asked, one.town),
-    it => not other.is_over() and is_open(it, other.asked, other.town),
-  )
-  prove every person: Person { one.questions_for(person) == other.questions_for(person) } by {
-    filter_same(
-      Reason.all,
-      it => teller(it) == person and one.can_ask(it),
-      it => teller(it) == person and other.can_ask(it),
-    )
-  }
-}
-
-// She's never left with nothing to ask, so every week reaches its letter.
-pub proof fn never_stuck(week: Week) {
-  claim week.is_over() or any question: Question { week.can_ask(question) }
-
-  // There are more questions than a week has time for, even without the two that may never open.
-  unasked = always_reachable.first_where(it => not week.asked.has(it)) else {
-    pigeonhole(always_reachable, it => it, week.asked)
-    return
-  }
-
-  leads_to_a_question(unasked, week.asked, week.town)
-}
-
-const always_reachable: List<Question> = Reason.all.filter(it => is_always_reachable(it))
-
-fn is_always_reachable(question: Question) -> Bool {
-  question.is_question()
-    and not first_reasons.has(question)
-    and question is not :tablets_dear | :married_men
-}
-
-// Going up the web from a question that she hasn't asked, one comes to one that's open.
-proof fn leads_to_a_question(unasked: Question, asked: [Question], town: Town) {
-  require is_always_reachable(unasked) and not asked.has(unasked)
-  decreases Int(unasked)
-
-  claim any question: Question { is_open(question, asked, town) }
-
-  if unasked.raised_against is some(above) and not is_held(above, asked, town) {
-    leads_to_a_question(above, asked, town)
-  }
 }
