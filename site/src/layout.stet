@@ -46,17 +46,6 @@ table column(reason: Reason) -> F64 {
   else                                      => column(question_of(reason))
 }
 
-// The gap between two columns that a second answer's thread goes up.
-table gap_for(reason: Reason) -> F64? {
-  :given_word       => -3.0
-  :house_sold       => -2.0
-  :nothing_steadies => -1.0
-  :no_house         => 0.96
-  :nothing_written  => 0.96
-  :mamas_pencil     => 3.0
-  else              => none
-}
-
 // The middle of a reason's card. The rows sag as silk does, and a gap parts staying from going.
 pub fn place(reason: Reason) -> Point {
   across = from_middle(column(reason))
@@ -90,30 +79,66 @@ pub fn tether(motive: Reason) -> Thread {
   }
 }
 
+type Route =
+  // These two join neighboring rows, and the second is for reasons that object to each other.
+  | direct
+  | half_circle
+  // This stays in one row, and ends `aside` to the right of its target's middle.
+  | slung_below(aside: F64)
+  // This goes two rows up, between these two cards of the row that it crosses.
+  | between(left: Reason, right: Reason)
+  // These two go further, and each is drawn to fit the one objection that takes it.
+  | down_the_middle
+  | up_beside_the_column
+
+// An objection needs a row here unless its cards are in neighboring rows of the web. If its thread
+// misses its card, or passes behind another, layout.tests says so.
+table route(from: Reason, to: Reason) -> Route {
+  // The circle of gossip is a triangle, and this is its base.
+  :irene_muddled    | :lobo_jilted   => :slung_below(0.0)
+  // Another arrow already comes to the middle of the card on Bia's gossip.
+  :given_word       | :bia_wrong     => :slung_below(48.0)
+  // A second answer hangs where its question's face did, two rows below what it's raised against.
+  :given_word       | :in_love       => :between(:engaged, :irene_helps)
+  :house_sold       | :irene_helps   => :between(:nobody_else, :irene_moving)
+  :nothing_steadies | :hands_fine    => :between(:irene_moving, :tremor)
+  :no_house         | :good_wage     => :between(:high_rent, :closing)
+  :nothing_written  | :reprieve      => :between(:married_men, :minister_gone)
+  :mamas_pencil     | :always_wanted => :between(:papa_helped, :mamas_dream)
+  // The wage is in the top row, and the price of the tablets is in the bottom one.
+  :good_wage        | :tablets_dear  => :down_the_middle
+  // The contract hangs three rows below the closing.
+  :signed           | :closing       => :up_beside_the_column
+  _                 | _              => route_to_next_row(from, to)
+}
+
+fn route_to_next_row(from: Reason, to: Reason) -> Route {
+  if objections.has(Objection { from: to, to: from }) { :half_circle } else { :direct }
+}
+
 // The thread from an objection to the reason that it objects to.
 pub fn thread(from: Reason, to: Reason) -> Thread {
   (source, target) = (place(from), place(to))
-  rows_down = row(to) - row(from)
-
-  // Another arrow already comes to the middle of the card on Bia's gossip.
-  if to == :bia_wrong and rows_down == 0 { return slung_below(source, target.moved(48.0, 0.0)) }
-  if rows_down == 0 { return slung_below(source, target) }
-  if gap_for(from) is some(gap) { return past_a_card(source, target, hub.x + from_middle(gap)) }
-  if rows_down > 1 { return down_the_gap(source, target) }
-  if rows_down < -1 { return up_between_columns(source, target) }
-
-  down = F64(rows_down)
-  (start, end) =
-    (source.moved(0.0, down * card_height / 2.0), target.moved(0.0, -down * card_height / 2.0))
-  if objections.has(Objection { from: to, to: from }) {
-    half_circle(start, end, down)
-  } else {
-    direct(start, end, down)
+  down = F64(row(to) - row(from))
+  match route(from, to) {
+    :direct => direct(source, target, down)
+    :half_circle => half_circle(source, target, down)
+    :slung_below(aside) => slung_below(source, target.moved(aside, 0.0))
+    :between(left, right) => between(source, target, left, right)
+    :down_the_middle => down_the_middle(source, target)
+    :up_beside_the_column => up_beside_the_column(source, target)
   }
 }
 
+// The middles of the edges that two cards turn to each other. `down` is 1 if the target is in the
+// row below, and -1 if it's in the row above.
+fn facing_edges(source: Point, target: Point, down: F64) -> (Point, Point) {
+  (source.moved(0.0, down * card_height / 2.0), target.moved(0.0, -down * card_height / 2.0))
+}
+
 // Each end leans toward the other, so that two threads never meet a card at the same point.
-fn direct(from: Point, to: Point, down: F64) -> Thread {
+fn direct(source: Point, target: Point, down: F64) -> Thread {
+  (from, to) = facing_edges(source, target, down)
   lean = (to.x - from.x) / 4.0
   (start, end) = (from.moved(lean, 0.0), to.moved(-lean, 0.0))
   Thread {
@@ -125,7 +150,8 @@ fn direct(from: Point, to: Point, down: F64) -> Thread {
 }
 
 // Two reasons that object to each other bow their threads apart, and so draw a circle.
-fn half_circle(from: Point, to: Point, down: F64) -> Thread {
+fn half_circle(source: Point, target: Point, down: F64) -> Thread {
+  (from, to) = facing_edges(source, target, down)
   (start, end) = (from.moved(down * 14.0, 0.0), to.moved(down * 14.0, 0.0))
   Thread {
     start,
@@ -141,25 +167,8 @@ fn slung_below(source: Point, target: Point) -> Thread {
   Thread { start, leaving: start.moved(lean, 48.0), arriving: end.moved(-lean, 48.0), end }
 }
 
-fn down_the_gap(source: Point, target: Point) -> Thread {
-  start = source.moved(-card_width / 2.0, 0.0)
-  end = Point(hub.x, target.y - card_height / 2.0)
-  Thread {
-    start,
-    leaving: Point(hub.x - 14.0, start.y + 10.0),
-    arriving: end.moved(0.0, -250.0),
-    end,
-  }
-}
-
-fn up_between_columns(source: Point, target: Point) -> Thread {
-  start = source.moved(0.0, -card_height / 2.0)
-  end = target.moved(12.0 - card_width / 2.0, card_height / 2.0)
-  Thread { start, leaving: start.moved(0.0, -170.0), arriving: end.moved(-26.0, 36.0), end }
-}
-
-// A second answer reaches two rows up, through the narrow gap beside the card that's between them.
-fn past_a_card(source: Point, target: Point, gap: F64) -> Thread {
+fn between(source: Point, target: Point, left: Reason, right: Reason) -> Thread {
+  gap = (place(left).x + place(right).x) / 2.0
   (start, end) = (
     Point(gap + (source.x - gap).clamp(-18.0, 18.0), source.y - card_height / 2.0),
     Point(gap + (target.x - gap).clamp(-18.0, 18.0), target.y + card_height / 2.0),
@@ -172,6 +181,25 @@ fn past_a_card(source: Point, target: Point, gap: F64) -> Thread {
     arriving: Point(gap - (end.x - gap) / 3.0, end.y + 30.0),
     end,
   }
+}
+
+// From the wage to the price of the tablets, down the gap that parts staying from going.
+fn down_the_middle(source: Point, target: Point) -> Thread {
+  start = source.moved(-card_width / 2.0, 0.0)
+  end = Point(hub.x, target.y - card_height / 2.0)
+  Thread {
+    start,
+    leaving: Point(hub.x - 14.0, start.y + 10.0),
+    arriving: end.moved(0.0, -250.0),
+    end,
+  }
+}
+
+// From the signed contract to the closing, up the left of the two cards on the minister.
+fn up_beside_the_column(source: Point, target: Point) -> Thread {
+  start = source.moved(0.0, -card_height / 2.0)
+  end = target.moved(12.0 - card_width / 2.0, card_height / 2.0)
+  Thread { start, leaving: start.moved(0.0, -170.0), arriving: end.moved(-26.0, 36.0), end }
 }
 
 // The bare cobweb behind the reasons, as a path.

@@ -37,6 +37,19 @@ test "every card is inside the picture, and no two overlap" {
   }
 }
 
+test "a thread's route suits the rows of its cards" {
+  objection = each(objections)
+  (from, to) = (objection.from, objection.to)
+  rows_down = row(to) - row(from)
+  expect match route(from, to) {
+    :direct | :half_circle => rows_down.abs() == 1
+    :slung_below(_) => rows_down == 0
+    :between(left, right) => rows_down == -2 and [left, right].all(it => row(it) == row(to) + 1)
+    :down_the_middle => rows_down > 1
+    :up_beside_the_column => rows_down < -1
+  }
+}
+
 test "a thread runs from its objection to its target, and passes behind no card" {
   for objection in objections {
     curve = thread(objection.from, objection.to)
