@@ -1,10 +1,9 @@
 // A dialog about one reason: why it stands or doesn't, and where she heard it.
 import widgets/dialog
-import ./argument { Status }
 import ./explain
 import ./game
 import ./portraits { Portrait }
-import ./reasons { Reason }
+import ./related { Related }
 import ./script { conversation }
 import ./town { teller }
 
@@ -29,22 +28,4 @@ pub view CloserLook() {
       <button on.click={game.examine(none)}>"Close"</button>
     </div>
   </dialog.Dialog>
-}
-
-// A list of reasons with their statuses, each of which opens its own closer look.
-pub view Related(title: Str, reasons: [Reason]) {
-  if reasons.is_empty() { return }
-  <h3>{title}</h3>
-  <ul aria-label={title}>
-    for reason in reasons {
-      status = game.mind.status(reason) else continue
-      <li><Mention reason={reason} status={status}/></li>
-    }
-  </ul>
-}
-
-view Mention(reason: Reason, status: Status) {
-  <button class="plain mention" on.click={game.examine(reason)}>
-    <span class="stamp {status.name}">{status.word}</span>" {reason.label}"
-  </button>
 }

@@ -1,7 +1,7 @@
 // Why a reason has the status that it has, in words.
 import ./argument { Objection, Status }
 import ./mind { Mind }
-import ./reasons { Reason, Topic, objections }
+import ./reasons { Reason, objections }
 
 // The reasons that she holds against this one.
 pub fn objectors(reason: Reason, mind: Mind) -> List<Reason> {
@@ -21,15 +21,6 @@ pub fn targets(reason: Reason, mind: Mind) -> List<Reason> {
   objections.filter(it => it.from == reason and mind.holds(it.to)).map(it => it.to)
 }
 
-// The reasons that she holds on a topic, from its motive down.
-pub fn held_on(topic: Topic, mind: Mind) -> List<Reason> {
-  claim every it: Reason {
-    result.has(it) == (it.topic == topic and mind.verdict.has(it))
-  }
-
-  Reason.all.filter(it => it.topic == topic and mind.holds(it))
-}
-
 pub table why(status: Status, has_objectors: Bool) -> Str {
   :standing | false => "It stands, because she has heard nothing against it."
   :standing | true  => "It stands, because every objection to it has been defeated."
@@ -42,13 +33,4 @@ pub fn pull(reason: Reason, status: Status) -> Text {
   if not reason.is_motive() { return "" }
   if status == :standing { return "It counts {weight} toward “{side}”." }
   "If it stood, it would count {weight} toward “{side}”."
-}
-
-pub table heading(topic: Topic) -> Str {
-  :rui    => "Rui"
-  :father => "Her father"
-  :boats  => "The boats"
-  :money  => "The wage"
-  :work   => "The work"
-  :world  => "The world"
 }

@@ -5,7 +5,3 @@
   /* The narrowest sky has room for only the words. */
   .opener :global(svg) { display: none }
 }
-
-/* Each row has room for a finger, and a long one wraps beside its stamp. */
-.scene :global(.mention) { display: flex; justify-content: start; align-items: baseline; gap: 0.25rem; padding-block: 0.45rem }
-.scene :global(.stamp) { flex: none; min-width: 5.8rem; font-size: 0.75rem }

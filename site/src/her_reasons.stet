@@ -1,10 +1,9 @@
 // The cards of the web as a list in ordinary type, since a phone draws them too small to read.
 import icons { Icon }
 import widgets/dialog
-import ./closer_look { Related }
-import ./explain { heading, held_on }
 import ./game
-import ./reasons { Topic }
+import ./reasons { Topic, heading }
+import ./related { Related }
 
 pub view HerReasons() {
   var is_open = false
@@ -17,7 +16,7 @@ pub view HerReasons() {
       <div class="scene">
         <h2 tabindex="-1" autofocus>"Her reasons"</h2>
         for topic in Topic.all {
-          <Related title={heading(topic)} reasons={held_on(topic, game.mind)}/>
+          <Related title={heading(topic)} reasons={game.mind.held_on(topic)} is_roomy={true}/>
         }
         <button on.click={@is_open = false}>"Close"</button>
       </div>

@@ -1,11 +1,11 @@
 // Friday night: the letter, and what she left out of it.
 import icons { Icon }
 import widgets/toasts
-import ./closer_look { Related }
 import ./game
 import ./letter { Letter, write }
 import ./pointing
 import ./reasons { Reason }
+import ./related { Related }
 import ./wording
 
 pub view LastNight() {

@@ -42,6 +42,13 @@ pub fn Mind.holds(self, reason: Reason) -> Bool { @verdict.has(reason) }
 
 pub fn Mind.stands(self, reason: Reason) -> Bool { @verdict.get(reason) == :standing }
 
+// The reasons that she holds on a topic, from its motive down.
+pub fn Mind.held_on(self, topic: Topic) -> List<Reason> {
+  claim every it: Reason { result.has(it) == (it.topic == topic and @verdict.has(it)) }
+
+  Reason.all.filter(it => it.topic == topic and @holds(it))
+}
+
 // The weight of the motives that stand on one side.
 pub fn Mind.pull(self, side: Side) -> Int {
   claim result == weight_for(side, @verdict)

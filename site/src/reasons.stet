@@ -15,6 +15,15 @@ pub table Topic | side: Side | weight: u8 | motive: Reason {
   world         | :go        | 2          | :see_the_world
 }
 
+pub table heading(topic: Topic) -> Str {
+  :rui    => "Rui"
+  :father => "Her father"
+  :boats  => "The boats"
+  :money  => "The wage"
+  :work   => "The work"
+  :world  => "The world"
+}
+
 // Every reason but a motive is raised against another, and objects to it. Marta has to hold that
 // one before she can ask a question that tests it.
 pub table Reason   | topic: Topic | raised_against: Reason? | label: Str {

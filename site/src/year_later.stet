@@ -1,9 +1,8 @@
 // How it all turned out, and whether she was right.
 import ./epilogue
-import ./explain { heading }
 import ./game
 import ./mind { Mind }
-import ./reasons { Topic }
+import ./reasons { Topic, heading }
 
 pub view YearLater(whole: Mind) {
   <section class="scene">
