@@ -41,20 +41,6 @@ body { background: var(--night) }
 .menu { display: flex; flex-wrap: wrap; justify-content: space-between; margin: auto -0.6rem 0 }
 
 .stage { display: grid; grid-template: minmax(0, 1fr) auto / minmax(0, 1fr); min-height: 0 }
-.attic {
-  position: relative;
-  container-type: inline-size;
-  background: radial-gradient(ellipse at top, #2b3454, var(--night) 70%);
-  color: var(--silk);
-}
-
-/* The zoom buttons are the only ones in the attic that aren't plain. */
-.attic button:not(.plain) { border-color: #4b5573; background: #232b47; color: var(--silk) }
-
-/* The web is twice as wide as it's high, so this keeps it to two thirds of the window's height. */
-.hanging { width: 100cqw; padding: 0 max(0px, 50cqw - 64dvh) 1.6rem }
-.attic footer { position: absolute; bottom: 0.6rem; left: 1rem; pointer-events: none }
-.attic .zoomable-frame { border: 0; border-radius: 0; background: none }
 
 .scene { display: flex; flex-direction: column; gap: 0.8rem; animation: arrive 0.35s ease-out }
 .scene > p { margin: 0; line-height: 1.45 }
@@ -89,7 +75,8 @@ body { background: var(--night) }
 
 @keyframes arrive { from { opacity: 0; translate: 0 6px } }
 
-/* On a screen that's upright, the roof and the web stay at the top while the story scrolls. */
+/* On a screen that's upright, the roof and the web stay at the top while the story scrolls. The same
+   size is in her_reasons.css, and window_shapes.tests checks that the two agree. */
 @media (max-width: 1000px) and (orientation: portrait) {
   :root { --font-size: 1rem }
   .game { grid-template: auto minmax(0, 1fr) / minmax(0, 1fr) }
@@ -103,24 +90,6 @@ body { background: var(--night) }
   .game { grid-template-columns: minmax(0, 1fr); height: auto }
   .stage { grid-template-rows: 35dvh auto }
   .journal { padding-inline: 1.1rem }
-}
-
-/* A small web has no room for its key, and the zoom buttons go in its emptiest corner. */
-@media (max-width: 700px), (max-height: 480px) {
-  .hanging { padding-bottom: 1.2rem }
-  .attic footer { display: none }
-  .attic :has(> button:not(.plain)) { inset: auto auto 0.3rem 0.3rem }
-}
-
-/* Beside the story, the web can be that small in a larger window. */
-@container (max-width: 35rem) {
-  .attic footer { display: none }
-  .attic :has(> button:not(.plain)) { inset: auto auto 0.3rem 0.3rem }
-}
-
-/* The smallest web has no empty corner, so the buttons go below it. */
-@container (max-width: 18rem) {
-  .hanging { padding-bottom: 2.6rem }
 }
 
 @media (prefers-reduced-motion: reduce) {

@@ -7,6 +7,9 @@ import ./game
 import ./layout
 import ./reasons { Reason }
 
+// Any other screen is small. This has to agree with attic.css, which hides the key on those.
+const large_screen = "(width > 700px) and (height > 480px)"
+
 pub view Attic() {
   var zoom = Zoom()
   var has_conversation_zoomed = false
@@ -22,7 +25,7 @@ pub view Attic() {
     @has_conversation_zoomed = false
 
     reason = @discussed else return
-    if not Window.matches_media("(max-width: 700px), (max-height: 480px)") { return }
+    if Window.matches_media(large_screen) { return }
     place = layout.place(reason)
     @zoom = Zoom(scale: 2.2, x: place.x / layout.width, y: (place.y - 75.0) / layout.height)
     @has_conversation_zoomed = true

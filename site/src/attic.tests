@@ -1,19 +1,12 @@
 // What zooms and pans the web, and what leaves it alone.
 import test_tabs { BoundingBox, BrowserTab, css, open_tab, wait }
-import ./playing { ask_about, go_back_to_monday, is_within, open_after }
+import ./playing {
+  ask_about, go_back_to_monday, is_within, let_it_settle, magnification, open_after,
+}
 import ./sample_weeks { going_anyway, leaving, wage_lost }
 import ./wording
 
 with test_tabs
-
-// How many times the web is magnified. It's rounded only enough to lose the browser's own rounding.
-fn magnification(tab: BrowserTab) -> F64 {
-  [frame, picture] = tab.bounding_boxes(css(".attic, .hanging")) else panic("the web isn't showing")
-  (picture.width / frame.width * 100_000.0).round() / 100_000.0
-}
-
-// The web takes a moment to glide to a new zoom.
-fn let_it_settle() { wait(1s) }
 
 test "the buttons zoom in as far as four times, and out again" {
   tab = open_after(going_anyway, town: [:atlas])
@@ -108,6 +101,7 @@ fn end_conversation(tab: BrowserTab, parting: Parting) {
 }
 
 test "only a conversation moves the player's zoom, and her last shows the whole web when it ends" {
+  set_time_limit(120s)
   tab = open_after(leaving[..13])
   tab.resize(390, 720)
   zoom_and_press(tab, ["Visit Mama", "Visit someone else", "How she thinks", "Close"])
@@ -143,6 +137,7 @@ test "on a phone, the web can be zoomed to follow a replay" {
 }
 
 test "in a web that's zoomed in twice, Tab shows each card that it reaches" {
+  set_time_limit(120s)
   tab = open_after(wage_lost)
   tab.resize(1440, 860)
   tab.click("Zoom in")

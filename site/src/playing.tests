@@ -4,7 +4,7 @@
 // `set_time_limit(120s)`, so that they pass on a slower machine too. No helper can say that for
 // them.
 import json
-import test_tabs { BoundingBox, BrowserTab, css, open_tab }
+import test_tabs { BoundingBox, BrowserTab, css, open_tab, wait }
 import ./argument { Status }
 import ./reasons { Question }
 import ./sample_weeks { week_of }
@@ -113,3 +113,12 @@ pub fn is_within(inner: BoundingBox, outer: BoundingBox) -> Bool {
     and outer.y <= inner.y
     and inner.y + inner.height <= outer.y + outer.height
 }
+
+// How many times the web is magnified. It's rounded only enough to lose the browser's own rounding.
+pub fn magnification(tab: BrowserTab) -> F64 {
+  [frame, picture] = tab.bounding_boxes(css(".attic, .hanging")) else panic("the web isn't showing")
+  (picture.width / frame.width * 100_000.0).round() / 100_000.0
+}
+
+// The web takes a moment to glide to a new zoom.
+pub fn let_it_settle() { wait(1s) }

@@ -1,7 +1,7 @@
 // The page has room for its parts in a window of any shape.
 import test_tabs { BoundingBox, css }
 import ./layout
-import ./playing { is_within, open_after }
+import ./playing { ask_about, is_within, let_it_settle, magnification, open_after }
 import ./reasons { Reason }
 import ./sample_weeks { leaving }
 
@@ -19,6 +19,27 @@ test "in a small, square window, the key doesn't lie over a card" {
   tab.resize(720, 700)
   card = tab.bounding_box("It’s all signed, in my name: standing")
   expect not (tab.is_visible(css(".legend")) and tab.bounding_box(css(".legend")).overlaps(card))
+}
+
+test "a conversation's zoom and the key agree on which screens are small" {
+  (width, height, is_small) =
+    each((700, 900, true), (701, 900, false), (1440, 480, true), (1440, 481, false))
+  tab = open_after([])
+  tab.resize(width, height)
+  ask_about(tab, :hands_fine)
+  let_it_settle()
+  expect magnification(tab) == if is_small { 2.2 } else { 1.0 }
+  expect tab.is_visible(css(".legend")) == not is_small
+}
+
+test "“Her reasons” and the sky agree on which screens are upright" {
+  (width, height, is_upright) =
+    each((1000, 1200, true), (1001, 1200, false), (800, 800, true), (801, 800, false))
+  tab = open_after([])
+  tab.resize(width, height)
+  (sky, story) = (tab.bounding_box(css(".sky")), tab.bounding_box(css(".journal")))
+  expect (sky.y < story.y) == is_upright
+  expect is_within(tab.bounding_box("Her reasons"), sky) == is_upright
 }
 
 test "in a window of any shape, the web and the vane have room and nothing covers a card" {
