@@ -75,8 +75,8 @@ fn list_towns() -> List<Town> {
   choices.filter(it => not it.is_empty()).filter_map(it => Town.of(it))
 }
 
-// A draw is among 41 towns, or 40 if it has to leave one out, and this is even for both.
-pub const lots = 41 * 40
+// A draw is among all the towns, or all but the last, and this many lots are even for both.
+pub const lots: Int = towns.size * (towns.size - 1)
 
 // Draws any town but the last. For a first week, that's the one with no second answers.
 pub fn draw(lot: Size, last: Town = []) -> Town {
