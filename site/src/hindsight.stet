@@ -14,6 +14,9 @@ pub fn Week.hindsight(self) -> Mind? {
   }
 
   if not @is_over() { return none }
+
+  // Whatever she asked is among the questions that could be asked.
+  prove every question in @asked { could_be_asked(question, @town) }
   mind_after(every_answer(@town))
 }
 
